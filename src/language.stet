@@ -1,0 +1,72 @@
+// Language tags, such as "fr" or "zh-Hant-TW" (RFC 5646).
+
+// The tag is kept in one standard spelling, so "pt_br" and "pt-BR" are the same language.
+pub type Language { pub readonly tag: Text }
+
+pub Language is Equal
+
+pub Language is Shown {
+  fn text(self) -> Text { @tag }
+}
+
+pub data InvalidLanguage { tag: Text }
+
+pub InvalidLanguage is Shown {
+  fn text(self) -> Text { "\"{@tag}\" isn't a language tag, such as fr or pt-BR" }
+}
+
+// Reads a tag in any case, with "-" or "_" between its subtags. Only its shape is checked, and not
+// whether the language exists.
+pub fn Language.new(tag: Str) -> Language fails InvalidLanguage {
+  Language { tag: standard_spelling(tag) else fail InvalidLanguage { tag } }
+}
+
+// Returns the more general language that this one is a form of, such as "fr" for "fr-CA". A script
+// is never dropped, since someone who reads zh-Hant or sr-Latn may not be able to read zh or sr.
+pub fn Language.parent(self) -> Language? {
+  var subtags = @tag.split('-').list()
+  if is_script(try subtags.pop()) { return none }
+
+  // A single letter, such as the x of "en-x-pirate", only introduces the subtags after it.
+  last = try subtags.find_last_where(subtag => subtag.size > 1)
+  Language { tag: subtags[..=last].join("-") }
+}
+
+// In the standard spelling, only a script has four characters and begins with a capital.
+fn is_script(subtag: Str) -> Bool { subtag.size == 4 and subtag[0] is 'A'..='Z' }
+
+// Returns none if the text doesn't have the shape of a tag.
+fn standard_spelling(tag: Str) -> Text? {
+  var spelling = "", is_extension = false
+  for subtag in tag.replace("_", "-").split('-') {
+    if not is_subtag(subtag) { return none }
+    if spelling.is_empty() {
+      if not is_primary(subtag) { return none }
+      spelling.add(subtag.lower_ascii())
+    } else {
+      spelling.add("-{if is_extension { subtag.lower_ascii() } else { standard_case(subtag) }}")
+    }
+
+    if subtag.size == 1 { is_extension = true }
+  }
+
+  if spelling.size == 1 { none } else { spelling }
+}
+
+fn is_subtag(subtag: Str) -> Bool {
+  1 <= subtag.size <= 8 and subtag.bytes.all(byte => byte.is_letter() or byte.is_digit())
+}
+
+// A tag begins with a language, or with the x of a private tag such as "x-pseudo".
+fn is_primary(subtag: Str) -> Bool {
+  subtag is "x" | "X" or (subtag.size >= 2 and subtag.bytes.all(byte => byte.is_letter()))
+}
+
+// A region is written as "BR", a script as "Hant", and anything else in lower case.
+fn standard_case(subtag: Str) -> Text {
+  match subtag.size {
+    2 => subtag.upper_ascii()
+    4 => subtag.first_bytes(1).upper_ascii() + subtag.last_bytes(3).lower_ascii()
+    else => subtag.lower_ascii()
+  }
+}

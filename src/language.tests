@@ -1,0 +1,62 @@
+test "a tag is put in its standard spelling" {
+  expect Language("FR").tag == "fr"
+  expect Language("pt_br") == Language("pt-BR")
+  expect Language("ZH-hANT-tw").tag == "zh-Hant-TW"
+  expect Language("es-419").tag == "es-419"
+  expect Language("de-ch-1996").tag == "de-CH-1996"
+  expect Language("EN-us-U-CA-Thai").tag == "en-US-u-ca-thai"
+  expect Language("X-Pseudo").tag == "x-pseudo"
+}
+
+test "what isn't a tag is refused" {
+  tag = each("", "e", "x", "*", "en-", "-en", "en--US", " en", "en,fr", "12", "é", "en_US.UTF-8")
+  expect Language(tag) fails InvalidLanguage { .. }
+}
+
+expect Language("en-ninechars") fails InvalidLanguage { tag: "en-ninechars" }
+
+fn parent_of(tag: Str) -> Text? { Language(tag).parent()?.tag }
+
+test "a parent is a tag without its last subtag" {
+  expect parent_of("fr-CA") == "fr"
+  expect parent_of("de-CH-1996") == "de-CH"
+  expect parent_of("en-US-x-pirate") == "en-US"
+  expect parent_of("en-u-ca-thai") == "en-u-ca"
+  expect parent_of("fr") is none
+  expect parent_of("x-pseudo") is none
+}
+
+test "a parent is never in another script" {
+  expect parent_of("zh-Hant-TW") == "zh-Hant"
+  expect parent_of("zh-Hant") is none
+  expect parent_of("sr-latn") is none
+}
+
+table Piece | spelling: Str {
+  private   | "X"
+  extension | "u"
+  short     | "Zh"
+  script    | "hANT"
+  region    | "419"
+  variant   | "1996"
+  empty     | ""
+}
+
+test "a language and its parents read back as themselves" (pieces: List<Piece>) {
+  var language = Language(pieces.map(piece => piece.spelling).join("_")) catch _ { return }
+  loop {
+    expect Language(language.tag) == language
+    parent = language.parent() else break
+    expect language.tag.starts_with("{parent}-")
+    language = parent
+  }
+}
+
+test "any text is read or refused" (text: Text) {
+  language = Language(text) catch e {
+    expect e.tag == text
+    return
+  }
+
+  expect language.tag.lower_ascii() == text.lower_ascii().replace("_", "-")
+}
