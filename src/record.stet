@@ -1,0 +1,83 @@
+// A record's source text and its translations.
+
+import ./language { Language }
+
+// Names one version of a field's source text. It may be a counter, a date or a hash, since
+// revisions are only compared for equality. It can't be empty, or two revisions that were both
+// left unset would make an outdated translation look current.
+pub type Revision = Text where not it.is_empty(), "can't be empty"
+
+// Exports often write "" for a translation that's missing, so a blank has to say that it's meant.
+pub data Translation { text: Text = "", is_blank: Bool = false, made_from: Revision }
+  where is_blank == text.is_empty(), "must have either a text or is_blank"
+
+// One field of a record: its source text, the revision of that text, and its translations.
+pub data Entry { text: Text, revision: Revision, translations: Map<Language, Translation> = Map() }
+
+pub fn Entry.is_outdated(self, translation: Translation) -> Bool {
+  translation.made_from != @revision
+}
+
+// `language` is the language of the source text.
+pub type Record { pub readonly language: Language, pub readonly fields: Map<Text, Entry> }
+  // Otherwise a field would have two texts in that language.
+  claim every _, entry in @fields { not entry.translations.has(@language) }
+
+pub type Refusal = empty_revision | reused_revision | empty_text | no_source | source_language
+
+pub data RecordError { field: Text, reason: Refusal }
+
+pub RecordError is Shown {
+  fn text(self) -> Text { "the field \"{@field}\" {explain(@reason)}" }
+}
+
+table explain(reason: Refusal) -> Str {
+  :empty_revision  => "was given an empty revision"
+  :reused_revision => "needs a new revision for its new source text"
+  :empty_text      => "was given an empty translation: leave it out, or use set_blank"
+  :no_source       => "has no source text to translate"
+  :source_language => "can't be translated into the language of its source"
+}
+
+pub fn Record.new(take language: Language) -> Record { Record { language, fields: Map() } }
+
+// Adds a field, or changes its source text. Its translations are kept, and those that weren't made
+// from this revision are now outdated. New text under the present revision is refused, since its
+// old translations would pass as current.
+pub fn Record.set_source(edit self, field: Str, text: Str, revision: Str) fails RecordError {
+  if revision.is_empty() { fail RecordError { field, reason: :empty_revision } }
+  edit entry = @fields.get_or_insert(field, Entry { text, revision })
+  if entry.revision == revision and entry.text != text {
+    fail RecordError { field, reason: :reused_revision }
+  }
+
+  entry.text = text
+  entry.revision = revision
+}
+
+// Adds or replaces a translation. `made_from` is the revision that its translator worked from.
+pub fn Record.set_translation(edit self, field: Str, language: Language, text: Str, made_from: Str)
+    fails RecordError {
+  if text.is_empty() { fail RecordError { field, reason: :empty_text } }
+  @store(field, language, text, made_from)
+}
+
+// Says that a field is meant to be blank in a language. That stops the fallback as any translation
+// does, and goes out of date in the same way.
+pub fn Record.set_blank(edit self, field: Str, language: Language, made_from: Str)
+    fails RecordError {
+  @store(field, language, "", made_from)
+}
+
+// Makes a translation missing, and returns it if there was one.
+pub fn Record.remove_translation(edit self, field: Str, language: Language) -> Translation? {
+  edit entry = try @fields.get(field)
+  entry.translations.swap_remove(language)
+}
+
+fn Record.store(edit self, field: Str, language: Language, text: Str, made_from: Str) {
+  if made_from.is_empty() { fail RecordError { field, reason: :empty_revision } }
+  if language == @language { fail RecordError { field, reason: :source_language } }
+  edit entry = @fields.get(field) else fail RecordError { field, reason: :no_source }
+  entry.translations[language] = Translation { text, is_blank: text.is_empty(), made_from }
+}

@@ -1,0 +1,65 @@
+fn kettle() -> Record {
+  var record = Record(Language("en"))
+  record.set_source("title", "Kettle", "1")
+  record.set_translation("title", Language("fr"), "Bouilloire", made_from: "1")
+  record
+}
+
+fn Record.is_title_outdated(self, tag: Str) -> Bool {
+  entry = @fields["title"]
+  entry.is_outdated(entry.translations[Language(tag)])
+}
+
+test "a translation is outdated from when its source changes until it's made again" {
+  var record = kettle()
+  expect not record.is_title_outdated("fr")
+  record.set_source("title", "Steel kettle", "2")
+  expect record.is_title_outdated("fr")
+  record.set_translation("title", Language("fr"), "Bouilloire en acier", made_from: "2")
+  expect not record.is_title_outdated("fr")
+}
+
+test "a translation of a revision that the record hasn't reached is outdated too" {
+  var record = kettle()
+  record.set_blank("title", Language("de"), made_from: "2")
+  expect record.is_title_outdated("de")
+}
+
+test "new text needs a new revision" {
+  var record = kettle()
+  record.set_source("title", "Kettle", "1")
+  expect record.set_source("title", "Urn", "1") fails RecordError { reason: :reused_revision, .. }
+  expect record.set_source("note", "Hot", "") fails RecordError { reason: :empty_revision, .. }
+  expect record == kettle()
+}
+
+test "a translation that's refused changes nothing" {
+  (field, tag, text, made_from, reason) = each(
+    ("title", "fr", "", "1", Refusal.empty_text),
+    ("title", "fr", "Urne", "", Refusal.empty_revision),
+    ("title", "EN", "Urn", "1", Refusal.source_language),
+    ("titel", "fr", "Urne", "1", Refusal.no_source),
+  )
+
+  var record = kettle()
+  language = Language(tag)
+  expect record.set_translation(field, language, text, made_from) fails RecordError {
+    field,
+    reason,
+  }
+
+  expect record == kettle()
+}
+
+test "a blank is stored, and a removed translation isn't" {
+  var record = kettle()
+  french = Language("fr")
+  record.set_blank("title", french, made_from: "1")
+  expect record.remove_translation("title", french)
+    == Translation { is_blank: true, made_from: "1" }
+  expect record.remove_translation("title", french) is none
+  expect record.remove_translation("titel", french) is none
+}
+
+expect "{RecordError { field: "titel", reason: :no_source }}"
+  == `the field "titel" has no source text to translate`
