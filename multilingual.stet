@@ -2,18 +2,54 @@
 
 pub module
 
-import ./src/language
-import ./src/reader
-import ./src/record
+import ./src/choice { choose }
+import ./src/language as languages
+import ./src/reader as readers
+import ./src/record as records
+import ./src/schema as schemas
 
-pub type Revision = record.Revision
+pub type Language = languages.Language
+pub type InvalidLanguage = languages.InvalidLanguage
+pub type Fallbacks = readers.Fallbacks
+pub type Reader = readers.Reader
+pub type Record = records.Record
+pub type Entry = records.Entry
+pub type Revision = records.Revision
+pub type Translation = records.Translation
+pub type RecordError = records.RecordError
+pub type Refusal = records.Refusal
+pub type Schema = schemas.Schema
+pub type Field = schemas.Field
+pub type RepeatedField = schemas.RepeatedField
 
-pub type Language = language.Language
-pub type InvalidLanguage = language.InvalidLanguage
-pub type Fallbacks = reader.Fallbacks
-pub type Reader = reader.Reader
-pub type Record = record.Record
-pub type Entry = record.Entry
-pub type Translation = record.Translation
-pub type RecordError = record.RecordError
-pub type Refusal = record.Refusal
+// Both maps have each of the record's fields, in the record's order.
+pub data Resolved {
+  // The plain record. A deliberate blank is "".
+  values: Map<Text, Text>,
+  languages: Map<Text, Language>,
+}
+
+// Showing a field that the schema doesn't list would let a misspelled name escape its rules.
+pub data UnknownField { name: Text }
+
+pub UnknownField is Shown {
+  fn text(self) -> Text { "the field \"{@name}\" isn't in the schema" }
+}
+
+// Returns the record as this reader should see it. The record needn't have all the schema's fields.
+pub fn resolve(record: Record, schema: Schema, reader: Reader) -> Resolved fails UnknownField {
+  chosen = schema.groups.map(group => choose(record, group, reader.chain))
+  var values = Map<Text, Text>(), language_of = Map<Text, Language>()
+  for name, entry in record.fields {
+    language = chosen[schema.group_of.get(name) else fail UnknownField { name }]
+    values[name] = if language == record.language {
+      entry.text
+    } else {
+      entry.translations[language].text
+    }
+
+    language_of[name] = language
+  }
+
+  Resolved { values, languages: language_of }
+}
