@@ -2,7 +2,7 @@
 
 pub module
 
-import ./src/choice { choose }
+import ./src/choice
 import ./src/language as languages
 import ./src/reader as readers
 import ./src/record as records
@@ -21,12 +21,15 @@ pub type Refusal = records.Refusal
 pub type Schema = schemas.Schema
 pub type Field = schemas.Field
 pub type RepeatedField = schemas.RepeatedField
+pub type Policy = choice.Policy
 
 // Both maps have each of the record's fields, in the record's order.
 pub data Resolved {
   // The plain record. A deliberate blank is "".
   values: Map<Text, Text>,
   languages: Map<Text, Language>,
+  // The fields whose values are translations of outdated text.
+  outdated: Set<Text>,
 }
 
 // Showing a field that the schema doesn't list would let a misspelled name escape its rules.
@@ -37,19 +40,25 @@ pub UnknownField is Shown {
 }
 
 // Returns the record as this reader should see it. The record needn't have all the schema's fields.
-pub fn resolve(record: Record, schema: Schema, reader: Reader) -> Resolved fails UnknownField {
-  chosen = schema.groups.map(group => choose(record, group, reader.chain))
-  var values = Map<Text, Text>(), language_of = Map<Text, Language>()
+pub fn resolve(
+  record: Record,
+  schema: Schema,
+  reader: Reader,
+  policy: Policy = :skip_outdated,
+) -> Resolved fails UnknownField {
+  chosen = schema.groups.map(group => choice.choose(record, group, reader.chain, policy))
+  var values = Map<Text, Text>(), language_of = Map<Text, Language>(), outdated = Set<Text>()
   for name, entry in record.fields {
     language = chosen[schema.group_of.get(name) else fail UnknownField { name }]
-    values[name] = if language == record.language {
-      entry.text
-    } else {
-      entry.translations[language].text
-    }
-
     language_of[name] = language
+    if language == record.language {
+      values[name] = entry.text
+    } else {
+      translation = entry.translations[language]
+      values[name] = translation.text
+      if entry.is_outdated(translation) { outdated.add(name) }
+    }
   }
 
-  Resolved { values, languages: language_of }
+  Resolved { values, languages: language_of, outdated }
 }

@@ -1,6 +1,7 @@
-// Which fields a kind of record may have, and which of them are linked.
+// Which fields a kind of record may have, and which of them are linked or critical.
 
-pub data Field { name: Text }
+// A critical field never uses a translation of outdated text.
+pub data Field { name: Text, is_critical: Bool = false }
 
 // The fields of a group are linked, so they always come from one language.
 pub type Schema { pub readonly groups: List<List<Field>>, pub readonly group_of: Map<Text, Size> }

@@ -6,7 +6,7 @@ pub fn listing_schema() -> Schema {
   Schema([
     [Field { name: "title" }, Field { name: "subtitle" }],
     [Field { name: "description" }],
-    [Field { name: "warning" }],
+    [Field { name: "warning", is_critical: true }],
   ])
 }
 

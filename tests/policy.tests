@@ -1,0 +1,65 @@
+import multilingual { Field, Language, Policy, Record, Resolved, Schema, resolve }
+import ./listing { listing, listing_schema, reader_of }
+
+fn resolved_for(record: Record, tags: Str, policy: Policy) -> Resolved {
+  resolve(record, listing_schema(), reader_of(tags), policy)
+}
+
+test "each policy has its own order for outdated French, current German and the source" {
+  (policy, tags, expected) = each(
+    (Policy.skip_outdated, "fr de", "de"),
+    (Policy.skip_outdated, "fr", "en"),
+    (Policy.prefer_current, "fr de", "de"),
+    (Policy.prefer_current, "fr en", "en"),
+    (Policy.prefer_current, "fr", "fr"),
+    (Policy.allow_outdated, "fr de", "fr"),
+    (Policy.allow_outdated, "en fr", "en"),
+  )
+
+  record = listing([("description", "fr", "1"), ("description", "de", "2")])
+  resolved = resolved_for(record, tags, policy)
+  expect resolved.values["description"] == "description in {expected}"
+  expect resolved.outdated.has("description") == (expected == "fr")
+}
+
+test "a critical field never uses an outdated translation" {
+  record = listing([("warning", "fr", "1"), ("warning", "de", "2")])
+  policy = each(Policy.all)
+  expect resolved_for(record, "fr de", policy).values["warning"] == "warning in de"
+  expect resolved_for(record, "fr", policy).values["warning"] == "warning in en"
+}
+
+test "a blank doesn't hide a warning that has changed since" {
+  var record = listing([])
+  record.set_blank("warning", Language("fr"), made_from: "2")
+  policy = each(Policy.all)
+  expect resolved_for(record, "fr", policy).values["warning"] == ""
+  record.set_source("warning", "Recalled", revision: "3")
+  expect resolved_for(record, "fr", policy).values["warning"] == "Recalled"
+}
+
+test "an outdated blank stops the fallback only where the policy allows" {
+  var record = listing([])
+  record.set_blank("description", Language("fr"), made_from: "1")
+  expect resolved_for(record, "fr", :allow_outdated).values["description"] == ""
+  expect resolved_for(record, "fr", :skip_outdated).values["description"] == "description in en"
+}
+
+test "an outdated critical field takes its group along, but doesn't make the others critical" {
+  schema = Schema([
+    [Field { name: "title" }, Field { name: "subtitle" }],
+    [Field { name: "description" }, Field { name: "warning", is_critical: true }],
+  ])
+
+  record = listing([
+    ("description", "fr", "2"),
+    ("warning", "fr", "1"),
+    ("description", "de", "1"),
+    ("warning", "de", "2"),
+  ])
+
+  resolved = resolve(record, schema, reader_of("fr de"), :allow_outdated)
+  expect resolved.values["description"] == "description in de"
+  expect resolved.values["warning"] == "warning in de"
+  expect resolved.outdated.keys() == ["description"]
+}
