@@ -7,6 +7,7 @@ import ./src/language as languages
 import ./src/reader as readers
 import ./src/record as records
 import ./src/schema as schemas
+import ./src/work as works
 
 pub type Language = languages.Language
 pub type InvalidLanguage = languages.InvalidLanguage
@@ -22,6 +23,8 @@ pub type Schema = schemas.Schema
 pub type Field = schemas.Field
 pub type RepeatedField = schemas.RepeatedField
 pub type Policy = choice.Policy
+pub type Work = works.Work
+pub type Need = works.Need
 
 // Both maps have each of the record's fields, in the record's order.
 pub data Resolved {
@@ -30,6 +33,8 @@ pub data Resolved {
   languages: Map<Text, Language>,
   // The fields whose values are translations of outdated text.
   outdated: Set<Text>,
+  // Critical fields come first. After that it's ordered by group, and then by the reader's chain.
+  work: List<Work>,
 }
 
 // Showing a field that the schema doesn't list would let a misspelled name escape its rules.
@@ -60,5 +65,9 @@ pub fn resolve(
     }
   }
 
-  Resolved { values, languages: language_of, outdated }
+  var work = List<Work>()
+  for at, group in schema.groups { works.add_work(edit work, record, group, reader, chosen[at]) }
+  work.sort_by(item => not item.is_critical)
+
+  Resolved { values, languages: language_of, outdated, work }
 }

@@ -7,7 +7,11 @@ import ./language { Language }
 pub type Fallbacks = Map<Language, List<Language>>
 
 // Make one for each reader, and use it for all the records that they see.
-pub type Reader { pub readonly chain: List<Language> }
+pub type Reader {
+  pub readonly chain: List<Language>,
+  // Where each language's parent is in the chain, if it's there.
+  pub readonly parent_at: List<Int?>,
+} where parent_at.size == chain.size
 
 // The preferences are the languages that the reader asked for, best first. Each is followed by its
 // fallbacks and theirs. A language keeps the place where it was first named, so a fallback never
@@ -20,7 +24,9 @@ pub fn Reader.new(preferences: [Language], fallbacks: Fallbacks = Map()) -> Read
     chain.push(language)
   }
 
-  Reader { chain }
+  places = Set.of(chain)
+  parent_at = chain.map(language => places.position(try language.parent()))
+  Reader { chain, parent_at }
 }
 
 fn fallbacks_of(language: Language, fallbacks: Fallbacks) -> List<Language> {
