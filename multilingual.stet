@@ -6,6 +6,7 @@ import ./src/choice
 import ./src/language as languages
 import ./src/reader as readers
 import ./src/record as records
+import ./src/rules
 import ./src/schema as schemas
 import ./src/work as works
 
@@ -51,9 +52,55 @@ pub fn resolve(
   reader: Reader,
   policy: Policy = :skip_outdated,
 ) -> Resolved fails UnknownField {
+  claim succeeds == every name, _ in record.fields {
+    any group in schema.groups {
+      any field in group { field.name == name }
+    }
+  }
+
+  // Every field comes back, with the record's own text for the language that it's said to be in.
+  claim if succeeds {
+    every name: Text {
+      result.values.has(name) == record.fields.has(name)
+        and result.languages.has(name) == record.fields.has(name)
+    }
+  }
+
+  claim if succeeds {
+    every name, language in result.languages {
+      rules.says(record, name, language, result.values[name])
+        and result.outdated.has(name) == rules.is_outdated(record, name, language)
+    }
+  }
+
+  // Each field is in the best language that the reader's chain and the policy allow for its group.
+  claim if succeeds {
+    every group in schema.groups {
+      every field in group {
+        if result.languages.get(field.name) is some(language) {
+          rules.is_best(record, group, reader.chain, policy, language)
+        }
+      }
+    }
+  }
+
   chosen = schema.groups.map(group => choice.choose(record, group, reader.chain, policy))
   var values = Map<Text, Text>(), language_of = Map<Text, Language>(), outdated = Set<Text>()
   for name, entry in record.fields {
+    invariant every done: Text {
+      values.has(done) == (record.fields.has(done) and not _rest.has(done))
+        and language_of.has(done) == values.has(done)
+    }
+
+    invariant every done, language in language_of {
+      values.has(done) and rules.says(record, done, language, values[done])
+    }
+
+    invariant every done: Text {
+      outdated.has(done)
+        == (language_of.get(done) is some(language) and rules.is_outdated(record, done, language))
+    }
+
     language = chosen[schema.group_of.get(name) else fail UnknownField { name }]
     language_of[name] = language
     if language == record.language {

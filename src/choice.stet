@@ -2,6 +2,7 @@
 
 import ./language { Language }
 import ./record { Record }
+import ./rules { is_best, is_usable }
 import ./schema { Field }
 
 // When a field that isn't critical may use a translation of outdated text.
@@ -16,6 +17,9 @@ pub type Policy =
 // Returns the first language in the chain that the policy accepts for all of the group, or else
 // the source language.
 pub fn choose(record: Record, group: [Field], chain: [Language], policy: Policy) -> Language {
+  claim is_best(record, group, chain, policy, result)
+  claim is_usable(record, group, result, policy != :skip_outdated)
+
   found = match policy {
     :skip_outdated => first_with(record, group, chain, allows_outdated: false)
     :allow_outdated => first_with(record, group, chain, allows_outdated: true)

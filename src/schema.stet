@@ -5,6 +5,13 @@ pub data Field { name: Text, is_critical: Bool = false }
 
 // The fields of a group are linked, so they always come from one language.
 pub type Schema { pub readonly groups: List<List<Field>>, pub readonly group_of: Map<Text, Size> }
+  claim every at, group in @groups {
+    every field in group { @group_of.get(field.name) == at }
+  }
+
+  claim every name, at in @group_of {
+    at < @groups.size and any field in @groups[at] { field.name == name }
+  }
 
 pub data RepeatedField { name: Text }
 
@@ -14,6 +21,8 @@ pub RepeatedField is Shown {
 
 // A field that isn't linked to any other is a group of one.
 pub fn Schema.new(take groups: List<List<Field>>) -> Schema fails RepeatedField {
+  claim if succeeds { result.groups == old groups }
+
   var group_of = Map<Text, Size>()
   for at, group in groups {
     for field in group {

@@ -1,0 +1,80 @@
+// The harms that must never come to a reader, for any record, schema, reader and policy. This file
+// is only here for its proofs, and the package's users can't import it.
+
+import ./multilingual { Policy, Reader, Record, Schema, resolve }
+
+pub fn linked_fields_share_a_language(
+  record: Record,
+  schema: Schema,
+  reader: Reader,
+  policy: Policy,
+) -> ProofOnly<Bool> {
+  claim if succeeds { result }
+
+  languages = resolve(record, schema, reader, policy).languages
+  proof_only(
+    every group in schema.groups {
+      every a in group {
+        every b in group {
+          if languages.has(a.name) and languages.has(b.name) {
+            languages[a.name] == languages[b.name]
+          }
+        }
+      }
+    }
+  )
+}
+
+// What's shown is the source text, or a translation that was made from it.
+pub fn critical_fields_are_current(
+  record: Record,
+  schema: Schema,
+  reader: Reader,
+  policy: Policy,
+) -> ProofOnly<Bool> {
+  claim if succeeds { result }
+
+  resolved = resolve(record, schema, reader, policy)
+  proof_only(
+    every group in schema.groups {
+      every field in group {
+        if (field.is_critical or policy == :skip_outdated)
+            and record.fields.get(field.name) is some(entry) {
+          shown = resolved.values[field.name]
+          if entry.translations.get(resolved.languages[field.name]) is some(translation) {
+            shown == translation.text and translation.made_from == entry.revision
+          } else {
+            shown == entry.text
+          }
+        }
+      }
+    }
+  )
+}
+
+// If a group is up to date in the reader's first language, nothing from another language shows
+// through, even where it's blank.
+pub fn blanks_stay_blank(
+  record: Record,
+  schema: Schema,
+  reader: Reader,
+  policy: Policy,
+) -> ProofOnly<Bool> {
+  claim if succeeds { result }
+
+  values = resolve(record, schema, reader, policy).values
+  proof_only(
+    every group in schema.groups {
+      if reader.chain.first() is some(first) and every field in group {
+        record.fields.get(field.name) is some(entry)
+          and entry.translations.get(first)?.made_from == entry.revision
+      } {
+        every field in group {
+          if record.fields[field.name].translations[first].is_blank {
+            values[field.name].is_empty()
+          }
+        }
+      }
+    }
+  )
+}
