@@ -84,6 +84,21 @@ pub fn resolve(
     }
   }
 
+  // All the work is real, and no outdated translation that mattered to this reader is left out.
+  claim if succeeds {
+    every item in result.work { rules.is_needed(record, item) }
+  }
+
+  claim if succeeds {
+    every group in schema.groups {
+      every field in group {
+        if result.languages.get(field.name) is some(language) {
+          rules.lists_outdated(result.work, record, field.name, reader.chain, language)
+        }
+      }
+    }
+  }
+
   chosen = schema.groups.map(group => choice.choose(record, group, reader.chain, policy))
   var values = Map<Text, Text>(), language_of = Map<Text, Language>(), outdated = Set<Text>()
   for name, entry in record.fields {
@@ -112,9 +127,6 @@ pub fn resolve(
     }
   }
 
-  var work = List<Work>()
-  for at, group in schema.groups { works.add_work(edit work, record, group, reader, chosen[at]) }
-  work.sort_by(item => not item.is_critical)
-
+  work = works.list_work(record, schema.groups, reader, chosen)
   Resolved { values, languages: language_of, outdated, work }
 }

@@ -5,6 +5,7 @@ import ./choice { Policy }
 import ./language { Language }
 import ./record { Record }
 import ./schema { Field }
+import ./work { Work }
 
 // Whether the record has this text for a field in a language, as its source or as a translation.
 pub spec fn says(record: Record, name: Text, language: Language, text: Text) -> Bool {
@@ -53,5 +54,32 @@ pub spec fn is_best(
   match chain.find_where(other => is_usable(record, group, other, allows_outdated)) {
     some(first) => language == chain[first]
     none => language == record.language
+  }
+}
+
+pub spec fn is_needed(record: Record, item: Work) -> Bool {
+  record.fields.get(item.field)?.revision == item.revision and match item.need {
+    :missing => is_missing(record, item.field, item.language)
+    :outdated => is_outdated(record, item.field, item.language)
+  }
+}
+
+pub spec fn is_listed(work: [Work], name: Text, language: Language) -> Bool {
+  any item in work { item.field == name and item.language == language }
+}
+
+// Whether the work has each outdated translation of a field, in the language that it's shown in and
+// in those ahead of that one.
+pub spec fn lists_outdated(
+  work: [Work],
+  record: Record,
+  name: Text,
+  chain: [Language],
+  shown: Language,
+) -> Bool {
+  every at, language in chain {
+    if is_outdated(record, name, language) and not chain[..at].has(shown) {
+      is_listed(work, name, language)
+    }
   }
 }

@@ -3,6 +3,7 @@
 import ./language { Language }
 import ./reader { Reader }
 import ./record { Record, Revision }
+import ./rules { is_listed, is_needed, is_outdated, lists_outdated }
 import ./schema { Field }
 
 pub type Need = missing | outdated
@@ -10,18 +11,59 @@ pub type Need = missing | outdated
 // One translation to make, from the source text at `revision`.
 pub data Work { field: Text, language: Language, need: Need, revision: Revision, is_critical: Bool }
 
+// `chosen` has the language that each group is shown in.
+pub fn list_work(
+  record: Record,
+  groups: [List<Field>],
+  reader: Reader,
+  chosen: [Language],
+) -> List<Work> {
+  require chosen.size == groups.size
+  claim every item in result { is_needed(record, item) }
+  claim every at, group in groups {
+    every field in group {
+      lists_outdated(result, record, field.name, reader.chain, chosen[at])
+    }
+  }
+
+  var work = List<Work>()
+  for at, group in groups {
+    invariant every item in work { is_needed(record, item) }
+    invariant every done in 0..at {
+      every field in groups[done] {
+        lists_outdated(work, record, field.name, reader.chain, chosen[done])
+      }
+    }
+
+    add_work(edit work, record, group, reader, chosen[at])
+  }
+
+  work.sort_by(item => not item.is_critical)
+  work
+}
+
 // Adds what a group lacks in the language that was chosen for it, and in each that the reader
 // would have preferred.
-pub fn add_work(
+fn add_work(
   edit work: List<Work>,
   record: Record,
   group: [Field],
   reader: Reader,
   chosen: Language,
 ) {
+  claim work.size >= old work.size and work[..old work.size] == old work
+  claim every item in work[old work.size..] { is_needed(record, item) }
+  claim every field in group {
+    lists_outdated(work, record, field.name, reader.chain, chosen)
+  }
+
   tried = if reader.chain.find(chosen) is some(at) { at + 1 } else { reader.chain.size }
   parent_of_chosen = chosen.parent()
   for at, language in reader.chain[..tried] {
+    invariant every field in group {
+      lists_outdated(work, record, field.name, reader.chain[..at], chosen)
+    }
+
     if language == record.language { continue }
 
     // Nobody translates everything into fr-CA as well as fr. So a language is left alone if its
@@ -31,7 +73,15 @@ pub fn add_work(
       (reader.parent_at[at] is some(parent) and parent < tried) or parent_of_chosen == language
     if is_covered and not is_started(record, group, language) { continue }
 
-    for field in group {
+    for next, field in group {
+      invariant every each in group {
+        lists_outdated(work, record, each.name, reader.chain[..at], chosen)
+      }
+
+      invariant every done in group[..next] {
+        if is_outdated(record, done.name, language) { is_listed(work, done.name, language) }
+      }
+
       if work_for(record, field, language) is some(item) { work.push(item) }
     }
   }
