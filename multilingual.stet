@@ -52,6 +52,8 @@ pub fn resolve(
   reader: Reader,
   policy: Policy = :skip_outdated,
 ) -> Resolved fails UnknownField {
+  claim never panics
+  claim terminates
   claim succeeds == every name, _ in record.fields {
     any group in schema.groups {
       any field in group { field.name == name }

@@ -45,6 +45,19 @@ pub fn Record.new(take language: Language) -> Record { Record { language, fields
 // from this revision are now outdated. New text under the present revision is refused, since its
 // old translations would pass as current.
 pub fn Record.set_source(edit self, field: Str, text: Str, revision: Str) fails RecordError {
+  claim fails
+    == (revision.is_empty()
+      or ((old @fields).get(field) is some(was) and was.revision == revision and was.text != text))
+  claim if succeeds {
+    @fields[field].text == text and @fields[field].revision == revision
+  }
+
+  claim every name: Text {
+    every language: Language {
+      @translation(name, language) == (old self).translation(name, language)
+    }
+  }
+
   if revision.is_empty() { fail RecordError { field, reason: :empty_revision } }
   edit entry = @fields.get_or_insert(field, Entry { text, revision })
   if entry.revision == revision and entry.text != text {
@@ -58,6 +71,12 @@ pub fn Record.set_source(edit self, field: Str, text: Str, revision: Str) fails 
 // Adds or replaces a translation. `made_from` is the revision that its translator worked from.
 pub fn Record.set_translation(edit self, field: Str, language: Language, text: Str, made_from: Str)
     fails RecordError {
+  claim if succeeds {
+    @has_stored(old self, field, language, text, made_from)
+  } else {
+    identical(self, old self)
+  }
+
   if text.is_empty() { fail RecordError { field, reason: :empty_text } }
   @store(field, language, text, made_from)
 }
@@ -66,7 +85,18 @@ pub fn Record.set_translation(edit self, field: Str, language: Language, text: S
 // does, and goes out of date in the same way.
 pub fn Record.set_blank(edit self, field: Str, language: Language, made_from: Str)
     fails RecordError {
+  claim if succeeds {
+    @has_stored(old self, field, language, "", made_from)
+  } else {
+    identical(self, old self)
+  }
+
   @store(field, language, "", made_from)
+}
+
+// Returns none if the translation is missing.
+pub fn Record.translation(self, field: Str, language: Language) -> read Translation? {
+  (try @fields.get(field)).translations.get(language)
 }
 
 // Makes a translation missing, and returns it if there was one.
@@ -80,4 +110,24 @@ fn Record.store(edit self, field: Str, language: Language, text: Str, made_from:
   if language == @language { fail RecordError { field, reason: :source_language } }
   edit entry = @fields.get(field) else fail RecordError { field, reason: :no_source }
   entry.translations[language] = Translation { text, is_blank: text.is_empty(), made_from }
+}
+
+// Whether the translation is there as it was given, and all the others are as they were.
+spec fn Record.has_stored(
+  self,
+  before: Record,
+  field: Str,
+  language: Language,
+  text: Str,
+  made_from: Str,
+) -> Bool {
+  @translation(field, language) is some(stored)
+    and stored.text == text
+    and stored.made_from == made_from
+    and every name: Text {
+      every other: Language {
+        (name == field and other == language)
+          or @translation(name, other) == before.translation(name, other)
+      }
+    }
 }
