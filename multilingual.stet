@@ -2,6 +2,7 @@
 
 pub module
 
+import json { Json }
 import ./src/choice
 import ./src/language as languages
 import ./src/reader as readers
@@ -37,6 +38,8 @@ pub data Resolved {
   // Critical fields come first. After that it's ordered by group, and then by the reader's chain.
   work: List<Work>,
 }
+
+pub Resolved is Json
 
 // Showing a field that the schema doesn't list would let a misspelled name escape its rules.
 pub data UnknownField { name: Text }

@@ -5,8 +5,11 @@ pub type Language { pub readonly tag: Text }
 
 pub Language is Equal
 
-pub Language is Shown {
+pub Language is Shown, FromText {
+  misfit = "must be a language tag, such as fr or pt-BR"
+
   fn text(self) -> Text { @tag }
+  fn read(text: Str) -> Language? { Language { tag: try standard_spelling(text) } }
 }
 
 pub data InvalidLanguage { tag: Text }

@@ -1,5 +1,6 @@
 // A record's source text and its translations.
 
+import json { Json }
 import ./language { Language }
 
 // Names one version of a field's source text. It may be a counter, a date or a hash, since
@@ -22,6 +23,8 @@ pub fn Entry.is_outdated(self, translation: Translation) -> Bool {
 pub type Record { pub readonly language: Language, pub readonly fields: Map<Text, Entry> }
   // Otherwise a field would have two texts in that language.
   claim every _, entry in @fields { not entry.translations.has(@language) }
+
+pub Record is Json
 
 pub type Refusal = empty_revision | reused_revision | empty_text | no_source | source_language
 

@@ -1,0 +1,45 @@
+import json
+import multilingual { Language, Record, resolve }
+import ./listing { listing, listing_schema, reader_of }
+
+fn with_translations(translations: Str) -> Text {
+  `{"language":"en","fields":{"warning":{"text":"Hot","revision":"2","translations":{`
+    + translations
+    + "}}}}"
+}
+
+test "a record is read, and what it resolves to is written" {
+  record = json.decode_strict<Record>(
+    with_translations(
+      `"FR_ca":{"text":"Chaud","made_from":"1"},"fr":{"is_blank":true,"made_from":"2"}`
+    )
+  )
+
+  expect json.encode(resolve(record, listing_schema(), reader_of("fr-CA")))
+    == `{"values":{"warning":""},"languages":{"warning":"fr"},"outdated":[],"work":[`
+      + `{"field":"warning","language":"fr-CA","need":"outdated","revision":"2","is_critical":true}]}`
+}
+
+test "a record reads back as it was written" {
+  var record = listing([("title", "pt-BR", "2"), ("warning", "zh-Hant", "1")])
+  record.set_blank("subtitle", Language("pt-BR"), made_from: "2")
+  expect json.decode_strict<Record>(json.encode(record)) == record
+}
+
+test "JSON can't bring in a translation whose meaning is unclear" {
+  source = with_translations(
+    each(
+      `"fr":{"text":"","made_from":"2"}`,
+      `"fr":{"made_from":"2"}`,
+      `"fr":{"text":"Chaud","is_blank":true,"made_from":"2"}`,
+      `"fr":{"text":"Chaud"}`,
+      `"fr":{"text":"Chaud","made_from":""}`,
+      `"EN":{"text":"Very hot","made_from":"2"}`,
+      `"fr, de":{"text":"Chaud","made_from":"2"}`,
+      `"pt-BR":{"text":"Quente","made_from":"2"},"pt_br":{"text":"Morno","made_from":"1"}`,
+    )
+  )
+
+  expect json.decode<Record>(source) fails json.Error { .. }
+  expect json.decode_strict<Record>(source) fails json.Error { .. }
+}
