@@ -11,3 +11,15 @@
 4. A reader gets the first language in their chain that the rules allow, and the source text if there's none.
 5. Every field of my record comes back, with the very text that I gave for the language that it's said to be in.
 6. If a reader is shown an outdated translation, or misses a language because of one, it's on the list of work. Nothing that's up to date is on that list.
+
+## Other rules
+- A translation of "" is refused, since it could mean either missing or blank. Text that's only spaces is kept as it is.
+- A translation into the source language is refused, and so is one of a field that has no source text yet.
+- Source text may be empty, and its translations can still be missing. To need none, leave the field out of the record.
+- A schema's field that a record doesn't have is left out of the result, even if it's critical, and doesn't hold back its group.
+- The source language is used at its own place in the chain, ahead of languages that the reader likes less.
+- A language keeps the place where it was first named: `[de-CH, fr, de]` tries fr before de.
+- Linked fields need the very same tag, so a group isn't split between fr-CA and fr.
+- A critical field doesn't make the rest of its group critical.
+- A missing translation isn't work if the reader was given a direct form of that language, such as en-US for en, unless part of the group is already translated into it.
+- Only a tag's shape is checked. Old and new codes for one language, such as iw and he, are different unless a fallback joins them.

@@ -1,3 +1,108 @@
 # multilingual
 
-Resolves a record with translated fields into one reader's language. SPEC.md says what it's for.
+A Stet package that resolves a record with translated fields into one reader's language. It follows fallback chains, keeps linked fields in one language, and passes over translations that were made from outdated text. It uses no files, clock or network.
+
+Add it to your program with `stet add PATH/TO/THIS/FOLDER local/multilingual`.
+
+```stet
+import local/multilingual { Field, Language, Reader, Record, Schema, resolve }
+
+fn main() {
+  // Each inner list is a group of linked fields.
+  schema = Schema([
+    [Field { name: "title" }, Field { name: "subtitle" }],
+    [Field { name: "offer" }],
+    [Field { name: "warning", is_critical: true }],
+  ])
+
+  var kettle = Record(Language("en"))
+  kettle.set_source("title", "Kettle", revision: "1")
+  kettle.set_source("subtitle", "Boils in a minute", revision: "1")
+  kettle.set_source("offer", "Free delivery in the UK", revision: "1")
+  kettle.set_source("warning", "Gets hot. Do not immerse.", revision: "2")
+
+  french = Language("fr")
+  kettle.set_translation("title", french, "Bouilloire", made_from: "1")
+  kettle.set_blank("offer", french, made_from: "1")
+  kettle.set_translation("warning", french, "Devient chaud.", made_from: "1")
+
+  german = Language("de")
+  kettle.set_translation("title", german, "Wasserkocher", made_from: "1")
+  kettle.set_translation("subtitle", german, "Kocht in einer Minute", made_from: "1")
+
+  page = resolve(kettle, schema, Reader([Language("fr-CA"), german]))
+  for name, text in page.values { Console.print("{name} ({page.languages[name]}): \"{text}\"") }
+  for item in page.work {
+    Console.print("to do: {item.field} is {item.need} in {item.language}")
+  }
+}
+```
+```text
+title (de): "Wasserkocher"
+subtitle (de): "Kocht in einer Minute"
+offer (fr): ""
+warning (en): "Gets hot. Do not immerse."
+to do: warning is outdated in fr
+to do: warning is missing in de
+to do: subtitle is missing in fr
+```
+The title is German because French lacks its subtitle, the offer is blank in French on purpose, and the French warning is of older text. This program is demo/main.stet.
+
+## Calls
+| Call | What it does |
+|-|-|
+| `Language(tag)` | Reads a tag such as `pt-BR` or `pt_br`, or fails with `InvalidLanguage`. |
+| `Schema(groups)` | Lists every field that a record may have, or fails with `RepeatedField`. |
+| `Reader(preferences, fallbacks)` | Works out the reader's `chain` of languages. `fallbacks` is optional. |
+| `Record(language)` | Starts a record whose source text is in that language. |
+| `record.set_source`, `set_translation`, `set_blank` | Add or replace a text, or fail with `RecordError`. |
+| `record.translation`, `remove_translation` | Get or remove a field's translation in one language. |
+| `resolve(record, schema, reader, policy)` | Returns `values`, their `languages`, the set of fields shown `outdated`, and `work`. It fails with `UnknownField` if the record has a field that the schema doesn't list. `policy` is optional. |
+
+## Fallback chains
+Each language that the reader asks for is followed by its parents, so `[fr-CA, de]` tries fr-CA, fr and de. If none will do, the reader gets the source text. A script is never dropped, so zh-Hant doesn't lead to zh.
+
+Nothing else is guessed: en doesn't lead to en-US, nor pt to pt-BR. **If your source or translations have regional tags, give fallbacks that lead to them.** An entry replaces its language's parent.
+```stet
+var fallbacks = Fallbacks()
+fallbacks[Language("pt")] = [Language("pt-BR")]
+fallbacks[Language("zh-TW")] = [Language("zh-Hant")]
+reader = Reader([Language("pt-PT"), Language("zh-TW")], fallbacks)  // pt-PT, pt, pt-BR, zh-TW, zh-Hant
+```
+
+## Outdated translations
+A translation, blank or not, is outdated if its `made_from` differs from its field's `revision`. A revision is any text that isn't empty, such as a counter or a hash of the source text. Never give two texts of a field the same one: the package keeps no history, so it can only refuse a repeat of the present revision.
+
+| Policy | A field that isn't critical uses an outdated translation |
+|-|-|
+| `:skip_outdated`, the default | never |
+| `:prefer_current` | only if no language in the reader's chain is up to date for its group |
+| `:allow_outdated` | whenever it's the first that's found |
+
+## Translation work
+`work` has each translation that's `:missing` or `:outdated` in the language that was chosen for a field, or in one that the reader would have preferred. An item has its `field`, `language`, `need`, `is_critical` and the `revision` to translate, and critical ones come first. A missing fr-CA is left out if fr was tried too, unless part of the group is already in fr-CA.
+
+Readers can ask for any language, so keep only the items for those that you publish in. For a record's whole backlog, resolve it once for each of those.
+
+## JSON
+After `import json`, `json.encode` writes a `Record` or a result, and `json.decode_strict<Record>(text)` reads a record:
+```json
+{"language": "en", "fields": {"offer": {"text": "Free delivery", "revision": "1", "translations": {
+  "de": {"text": "Kostenlose Lieferung", "made_from": "1"},
+  "fr": {"is_blank": true, "made_from": "1"}
+}}}}
+```
+
+## What's proved
+For every record, schema, chain and policy (multilingual.stet and proved.stet):
+- Linked fields come from one language.
+- A critical field shows its source text or a translation of the present revision. Under `:skip_outdated`, so does every field.
+- Each group gets the first language in the chain that the policy allows, or else the source. A blank counts as a translation, and a missing one doesn't.
+- The result has exactly the record's fields, each with the record's text for the language reported, and `outdated` names exactly the outdated ones.
+- Each item of work really is missing or outdated. Every outdated translation that was shown, or was ahead of the one shown, is listed.
+- `resolve` always ends, never panics, and fails only for a field that the schema doesn't list.
+
+A translation that `set_translation` or `set_blank` accepts is stored as given, and neither they nor `set_source` change any other translation.
+
+## What's only tested
+Reading tags, building a reader's chain (and that this ends when fallbacks form a cycle), which missing translations count as work, the order of fields and of work, removing a translation, and JSON. `resolve` is also compared with a plain model, on generated records.
