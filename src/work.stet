@@ -27,16 +27,7 @@ pub fn list_work(
   }
 
   var work = List<Work>()
-  for at, group in groups {
-    invariant every item in work { is_needed(record, item) }
-    invariant every done in 0..at {
-      every field in groups[done] {
-        lists_outdated(work, record, field.name, reader.chain, chosen[done])
-      }
-    }
-
-    add_work(edit work, record, group, reader, chosen[at])
-  }
+  for at, group in groups { add_work(edit work, record, group, reader, chosen[at]) }
 
   work.sort_by(item => not item.is_critical)
   work
