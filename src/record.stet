@@ -23,6 +23,12 @@ pub fn Entry.is_outdated(self, translation: Translation) -> Bool {
 pub type Record { pub readonly language: Language, pub readonly fields: Map<Text, Entry> }
   // Otherwise a field would have two texts in that language.
   claim every _, entry in @fields { not entry.translations.has(@language) }
+  claim every method { @language == old @language }
+
+  // Otherwise storing a translation could make an outdated one pass as current.
+  claim every method except [set_source] {
+    every name: Text { @has_same_source(old self, name) }
+  }
 
 pub Record is Json
 
@@ -42,7 +48,11 @@ table explain(reason: Refusal) -> Str {
   :source_language => "can't be translated into the language of its source"
 }
 
-pub fn Record.new(take language: Language) -> Record { Record { language, fields: Map() } }
+pub fn Record.new(take language: Language) -> Record {
+  claim result.language == old language and result.fields.is_empty()
+
+  Record { language, fields: Map() }
+}
 
 // Adds a field, or changes its source text. Its translations are kept, and those that weren't made
 // from this revision are now outdated. New text under the present revision is refused, since its
@@ -53,8 +63,11 @@ pub fn Record.set_source(edit self, field: Str, text: Str, revision: Str) fails 
       or ((old @fields).get(field) is some(was) and was.revision == revision and was.text != text))
   claim if succeeds {
     @fields[field].text == text and @fields[field].revision == revision
+  } else {
+    identical(self, old self)
   }
 
+  claim every name: Text { name == field or @has_same_source(old self, name) }
   claim every name: Text {
     every language: Language {
       @translation(name, language) == (old self).translation(name, language)
@@ -74,6 +87,7 @@ pub fn Record.set_source(edit self, field: Str, text: Str, revision: Str) fails 
 // Adds or replaces a translation. `made_from` is the revision that its translator worked from.
 pub fn Record.set_translation(edit self, field: Str, language: Language, text: Str, made_from: Str)
     fails RecordError {
+  claim succeeds == (not text.is_empty() and (old self).can_store(field, language, made_from))
   claim if succeeds {
     @has_stored(old self, field, language, text, made_from)
   } else {
@@ -88,6 +102,7 @@ pub fn Record.set_translation(edit self, field: Str, language: Language, text: S
 // does, and goes out of date in the same way.
 pub fn Record.set_blank(edit self, field: Str, language: Language, made_from: Str)
     fails RecordError {
+  claim succeeds == (old self).can_store(field, language, made_from)
   claim if succeeds {
     @has_stored(old self, field, language, "", made_from)
   } else {
@@ -99,11 +114,17 @@ pub fn Record.set_blank(edit self, field: Str, language: Language, made_from: St
 
 // Returns none if the translation is missing.
 pub fn Record.translation(self, field: Str, language: Language) -> read Translation? {
+  claim (result is not none) == (@fields.has(field) and @fields[field].translations.has(language))
+  claim if result is some(found) { found == @fields[field].translations[language] }
+
   (try @fields.get(field)).translations.get(language)
 }
 
 // Makes a translation missing, and returns it if there was one.
 pub fn Record.remove_translation(edit self, field: Str, language: Language) -> Translation? {
+  claim result == (old self).translation(field, language)
+  claim @translation(field, language) is none and @has_kept_others(old self, field, language)
+
   edit entry = try @fields.get(field)
   entry.translations.swap_remove(language)
 }
@@ -113,6 +134,17 @@ fn Record.store(edit self, field: Str, language: Language, text: Str, made_from:
   if language == @language { fail RecordError { field, reason: :source_language } }
   edit entry = @fields.get(field) else fail RecordError { field, reason: :no_source }
   entry.translations[language] = Translation { text, is_blank: text.is_empty(), made_from }
+}
+
+// What's already stored for the field in that language makes no difference.
+spec fn Record.can_store(self, field: Str, language: Language, made_from: Str) -> Bool {
+  @fields.has(field) and language != @language and not made_from.is_empty()
+}
+
+// Whether a field has the source text and revision that it had before, or is still absent.
+spec fn Record.has_same_source(self, before: Record, name: Text) -> Bool {
+  was = before.fields.get(name) else return not @fields.has(name)
+  @fields.get(name) is some(entry) and entry.text == was.text and entry.revision == was.revision
 }
 
 // Whether the translation is there as it was given, and all the others are as they were.
@@ -127,10 +159,15 @@ spec fn Record.has_stored(
   @translation(field, language) is some(stored)
     and stored.text == text
     and stored.made_from == made_from
-    and every name: Text {
-      every other: Language {
-        (name == field and other == language)
-          or @translation(name, other) == before.translation(name, other)
-      }
+    and @has_kept_others(before, field, language)
+}
+
+// Whether every translation but this one is as it was.
+spec fn Record.has_kept_others(self, before: Record, field: Str, language: Language) -> Bool {
+  every name: Text {
+    every other: Language {
+      (name == field and other == language)
+        or @translation(name, other) == before.translation(name, other)
     }
+  }
 }
