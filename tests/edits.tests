@@ -1,0 +1,166 @@
+// Makes generated edits to a record and to a plain model of one, and compares them after each. The
+// model is just the list of the edits that it accepted.
+
+import json
+import multilingual { Field, Language, Reader, Record, RecordError, Refusal, Schema, resolve }
+
+// There are few of each, so that edits often meet. The source is in en.
+type Name = title | warning
+type Tongue = fr | de | en
+
+table Words | spelling: Str {
+  a         | "A"
+  b         | "B"
+  empty     | ""
+}
+
+table Stamp | spelling: Str {
+  first     | "1"
+  second    | "2"
+  third     | "3"
+  empty     | ""
+}
+
+type Edit =
+  | source(Name, Words, Stamp)
+  | translate(Name, Tongue, Words, Stamp)
+  | blank(Name, Tongue, Stamp)
+  | remove(Name, Tongue)
+
+type Model { accepted: List<Edit> = [] }
+
+fn Model.source(self, name: Name) -> (Words, Stamp)? {
+  for change in reverse @accepted {
+    if change is :source(other, words, stamp) and other == name { return (words, stamp) }
+  }
+
+  none
+}
+
+fn Model.translation(self, name: Name, tongue: Tongue) -> (Words, Stamp)? {
+  for change in reverse @accepted {
+    match change {
+      :translate(n, t, words, stamp) if (n, t) == (name, tongue) => return (words, stamp)
+      :blank(n, t, stamp) if (n, t) == (name, tongue) => return (:empty, stamp)
+      :remove(n, t) if (n, t) == (name, tongue) => return none
+      else => {}
+    }
+  }
+
+  none
+}
+
+fn Model.refusal(self, change: Edit) -> Refusal? {
+  match change {
+    :source(_, _, :empty) => :empty_revision
+    :source(name, words, stamp) => {
+      is_reused = @source(name) is some((was, at)) and at == stamp and was != words
+      if is_reused { :reused_revision } else { none }
+    }
+    :translate(_, _, :empty, _) => :empty_text
+    :translate(_, _, _, :empty) | :blank(_, _, :empty) => :empty_revision
+    :translate(_, :en, _, _) | :blank(_, :en, _) => :source_language
+    :translate(name, _, _, _) | :blank(name, _, _) => if @source(name) is none {
+      :no_source
+    } else {
+      none
+    }
+    :remove(_, _) => none
+  }
+}
+
+// In the order that they were first given source text.
+fn Model.names(self) -> List<Name> {
+  var names = List<Name>()
+  for change in @accepted {
+    if change is :source(name, _, _) { _ = names.push_unique(name) }
+  }
+
+  names
+}
+
+// The text and the language that a reader of fr and then de should get.
+fn Model.shown(self, name: Name, allows_outdated: Bool) -> (Text, Text)? {
+  (source, revision) = try @source(name)
+  for tongue in [Tongue.fr, :de] {
+    (words, made_from) = @translation(name, tongue) else continue
+    if made_from == revision or allows_outdated { return (words.spelling, tongue.name) }
+  }
+
+  (source.spelling, "en")
+}
+
+fn spelled(stored: (Words, Stamp)?) -> (Text, Text)? {
+  (words, stamp) = try stored
+  (words.spelling, stamp.spelling)
+}
+
+fn Model.expect_same(self, record: Record) {
+  expect record.language == Language("en")
+  expect record.fields.keys() == @names().map(name => "{name}")
+  for name in @names() {
+    entry = record.fields[name.name]
+    expect spelled(@source(name)) == (copy entry.text, copy entry.revision)
+    for tongue in Tongue.all {
+      stored = record.translation(name.name, Language(tongue.name))
+      expect spelled(@translation(name, tongue))
+        == stored.map(found => (copy found.text, copy found.made_from))
+    }
+  }
+
+  schema = Schema([[Field { name: "title" }], [Field { name: "warning", is_critical: true }]])
+  page = resolve(record, schema, Reader([Language("fr"), Language("de")]), :allow_outdated)
+  for name in @names() {
+    expect @shown(name, allows_outdated: name != :warning)
+      == (copy page.values[name.name], copy page.languages[name.name].tag)
+  }
+}
+
+fn apply(edit record: Record, change: Edit) {
+  match change {
+    :source(name, words, stamp) => record.set_source(name.name, words.spelling, stamp.spelling)
+    :translate(name, tongue, words, stamp) =>
+      record.set_translation(name.name, Language(tongue.name), words.spelling, stamp.spelling)
+    :blank(name, tongue, stamp) =>
+      record.set_blank(name.name, Language(tongue.name), stamp.spelling)
+    :remove(name, tongue) => _ = record.remove_translation(name.name, Language(tongue.name))
+  }
+}
+
+fn compare(changes: [Edit]) {
+  var record = Record(Language("en")), model = Model {}
+  for change in changes {
+    if model.refusal(change) is some(reason) {
+      expect apply(edit record, change) fails RecordError { reason, .. }
+    } else {
+      apply(edit record, change)
+      model.accepted.push(change)
+    }
+
+    model.expect_same(record)
+  }
+
+  expect json.decode_strict<Record>(json.encode(record)) == record
+}
+
+test "any edits leave a record as they leave the model" (changes: List<Edit>) { compare(changes) }
+
+// Generated edits seldom stay with one translation for long, so this tries all the short runs.
+test "any four edits of a warning and its French leave it as they leave the model" {
+  changes: List<Edit> = [
+    :source(:warning, :a, :first),
+    :source(:warning, :b, :first),
+    :source(:warning, :b, :second),
+    :translate(:warning, :fr, :a, :first),
+    :translate(:warning, :fr, :b, :second),
+    :blank(:warning, :fr, :first),
+    :remove(:warning, :fr),
+  ]
+
+  (first, second) = (each(changes), each(changes))
+  for third in changes {
+    for fourth in changes {
+      compare([:source(:warning, :a, :first), first, second, third, fourth])
+    }
+  }
+}
