@@ -1,12 +1,13 @@
 # Notes
 
 ## Open questions
+- **May a record keep its earlier source texts?** Rule 2 needs them, to tell a text that has come back from a new one under an old revision. So a record and its JSON grow by one text for each revision, and withdrawn wording stays in them, though never in a result.
 - **May a critical field be deliberately blank?** The spec says that a blank stops the fallback, and makes no exception. So a blank warning is shown as blank, but only while it was made from the current text.
 - **Whose work is the "list of translation work"?** It's taken to be what this reader lacked, and not the backlog of every language.
 
 ## Rules that must always hold
 1. Fields that I linked always come from one language.
-2. A critical field never shows a translation of outdated text, not even a blank one, whatever the policy.
+2. A critical field never shows a translation of outdated text, not even a blank one, whatever the policy. So one revision of a field never stands for two texts.
 3. A translation that I left blank on purpose is shown as blank. One that's missing sends the reader on to their next language.
 4. A reader gets the first language in their chain that the rules allow, and the source text if there's none.
 5. Every field of my record comes back, with the very text that I gave for the language that it's said to be in.
@@ -15,6 +16,7 @@
 ## Other rules
 - A translation of "" is refused, since it could mean either missing or blank. Text that's only spaces is kept as it is.
 - A translation into the source language is refused, and so is one of a field that has no source text yet.
+- The translation that's stored last replaces the one before, even if it was made from an older revision.
 - Source text may be empty, and its translations can still be missing. To need none, leave the field out of the record.
 - A schema's field that a record doesn't have is left out of the result, even if it's critical, and doesn't hold back its group.
 - The source language is used at its own place in the chain, ahead of languages that the reader likes less.

@@ -71,7 +71,7 @@ reader = Reader([Language("pt-PT"), Language("zh-TW")], fallbacks)  // pt-PT, pt
 ```
 
 ## Outdated translations
-A translation, blank or not, is outdated if its `made_from` differs from its field's `revision`. A revision is any text that isn't empty, such as a counter or a hash of the source text. Never give two texts of a field the same one: the package keeps no history, so it can only refuse a repeat of the present revision.
+A translation, blank or not, is outdated if its `made_from` differs from its field's `revision`. A revision is any text that isn't empty, such as a counter or a hash of the source text. A record keeps the source text of each revision that a field has had, and `set_source` refuses to give one of them a different text. Going back to an earlier text with its own revision is fine, and makes its translations current again.
 
 | Policy | A field that isn't critical uses an outdated translation |
 |-|-|
@@ -92,6 +92,7 @@ After `import json`, `json.encode` writes a `Record` or a result, and `json.deco
   "fr": {"is_blank": true, "made_from": "1"}
 }}}}
 ```
+A field may also have `"earlier": {"REVISION": "TEXT"}`, with the source texts that it had before. Leave that out to forget them, and then it's up to you not to reuse their revisions.
 
 ## What's proved
 For every record, schema, chain and policy (multilingual.stet and proved.stet):

@@ -13,16 +13,30 @@ pub data Translation { text: Text = "", is_blank: Bool = false, made_from: Revis
   where is_blank == text.is_empty(), "must have either a text or is_blank"
 
 // One field of a record: its source text, the revision of that text, and its translations.
-pub data Entry { text: Text, revision: Revision, translations: Map<Language, Translation> = Map() }
+pub data Entry {
+  text: Text,
+  revision: Revision,
+  translations: Map<Language, Translation> = Map(),
+  // The source text of each other revision that the field has had. One is kept even if nothing here
+  // was made from it, since its translation may still be on its way.
+  earlier: Map<Revision, Text> = Map(),
+}
 
 pub fn Entry.is_outdated(self, translation: Translation) -> Bool {
   translation.made_from != @revision
+}
+
+fn Entry.text_at(self, revision: Str) -> read Text? {
+  if revision == @revision { @text } else { @earlier.get(revision) }
 }
 
 // `language` is the language of the source text.
 pub type Record { pub readonly language: Language, pub readonly fields: Map<Text, Entry> }
   // Otherwise a field would have two texts in that language.
   claim every _, entry in @fields { not entry.translations.has(@language) }
+  claim every _, entry in @fields { not entry.earlier.has(entry.revision) },
+    "can't have a field's present revision among its earlier ones"
+
   claim every method { @language == old @language }
 
   // Otherwise storing a translation could make an outdated one pass as current.
@@ -55,16 +69,19 @@ pub fn Record.new(take language: Language) -> Record {
 }
 
 // Adds a field, or changes its source text. Its translations are kept, and those that weren't made
-// from this revision are now outdated. New text under the present revision is refused, since its
-// old translations would pass as current.
+// from this revision are now outdated. A revision that the field has ever had for another text is
+// refused, since that text's translations would pass as current.
 pub fn Record.set_source(edit self, field: Str, text: Str, revision: Str) fails RecordError {
   claim fails
-    == (revision.is_empty()
-      or ((old @fields).get(field) is some(was) and was.revision == revision and was.text != text))
+    == (revision.is_empty() or ((old self).text_at(field, revision) is some(was) and was != text))
   claim if succeeds {
     @fields[field].text == text and @fields[field].revision == revision
   } else {
     identical(self, old self)
+  }
+
+  claim every other: Text {
+    other == revision or @text_at(field, other) == (old self).text_at(field, other)
   }
 
   claim every name: Text { name == field or @has_same_source(old self, name) }
@@ -76,11 +93,13 @@ pub fn Record.set_source(edit self, field: Str, text: Str, revision: Str) fails 
 
   if revision.is_empty() { fail RecordError { field, reason: :empty_revision } }
   edit entry = @fields.get_or_insert(field, Entry { text, revision })
-  if entry.revision == revision and entry.text != text {
+  if entry.text_at(revision) is some(was) and was != text {
     fail RecordError { field, reason: :reused_revision }
   }
 
-  entry.text = text
+  if entry.revision == revision { return }
+  _ = entry.earlier.swap_remove(revision)
+  entry.earlier[entry.revision] = replace(edit entry.text, text)
   entry.revision = revision
 }
 
@@ -141,10 +160,20 @@ spec fn Record.can_store(self, field: Str, language: Language, made_from: Str) -
   @fields.has(field) and language != @language and not made_from.is_empty()
 }
 
-// Whether a field has the source text and revision that it had before, or is still absent.
+// The source text that a field was given under a revision, if it has ever had that revision.
+pub spec fn Record.text_at(self, name: Str, revision: Str) -> Text? {
+  entry = try @fields.get(name)
+  if entry.revision == revision { return entry.text }
+  if entry.earlier.has(revision) { entry.earlier[revision] } else { none }
+}
+
+// Whether a field has the source texts and revisions that it had before, or is still absent.
 spec fn Record.has_same_source(self, before: Record, name: Text) -> Bool {
   was = before.fields.get(name) else return not @fields.has(name)
-  @fields.get(name) is some(entry) and entry.text == was.text and entry.revision == was.revision
+  @fields.get(name) is some(entry)
+    and entry.text == was.text
+    and entry.revision == was.revision
+    and identical(entry.earlier, was.earlier)
 }
 
 // Whether the translation is there as it was given, and all the others are as they were.

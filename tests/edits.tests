@@ -54,7 +54,7 @@ fn Model.refusal(self, change: Edit) -> Refusal? {
   match change {
     :source(_, _, :empty) => :empty_revision
     :source(name, words, stamp) => {
-      is_reused = @source(name) is some((was, at)) and at == stamp and was != words
+      is_reused = Words.all.any(was => was != words and @accepted.has(:source(name, was, stamp)))
       if is_reused { :reused_revision } else { none }
     }
     :translate(_, _, :empty, _) => :empty_text
@@ -150,6 +150,7 @@ test "any four edits of a warning and its French leave it as they leave the mode
   changes: List<Edit> = [
     :source(:warning, :a, :first),
     :source(:warning, :b, :first),
+    :source(:warning, :a, :second),
     :source(:warning, :b, :second),
     :translate(:warning, :fr, :a, :first),
     :translate(:warning, :fr, :b, :second),

@@ -1,5 +1,5 @@
 import json
-import multilingual { Language, Record, resolve }
+import multilingual { Language, Record, RecordError, resolve }
 import ./listing { listing, listing_schema, reader_of }
 
 fn with_translations(translations: Str) -> Text {
@@ -40,6 +40,27 @@ test "JSON can't bring in a translation whose meaning is unclear" {
     )
   )
 
+  expect json.decode<Record>(source) fails json.Error { .. }
+  expect json.decode_strict<Record>(source) fails json.Error { .. }
+}
+
+test "a record that's read back still knows its earlier revisions" {
+  var record = listing([])
+  record.set_source("warning", "Gets hot", revision: "3")
+  var loaded = json.decode_strict<Record>(json.encode(record))
+  expect loaded.set_source("warning", "Recalled", revision: "2") fails RecordError {
+    reason: :reused_revision,
+    ..,
+  }
+}
+
+fn with_earlier(earlier: Str) -> Text {
+  `{"language":"en","fields":{"warning":{"text":"Hot","revision":"2","earlier":{` + earlier + "}}}}"
+}
+
+test "JSON can't give a revision two texts" {
+  expect json.decode_strict<Record>(with_earlier(`"1":"Warm"`)) succeeds
+  source = with_earlier(each(`"2":"Warm"`, `"1":"Warm","1":"Cold"`))
   expect json.decode<Record>(source) fails json.Error { .. }
   expect json.decode_strict<Record>(source) fails json.Error { .. }
 }

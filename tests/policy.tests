@@ -1,4 +1,4 @@
-import multilingual { Field, Language, Policy, Record, Resolved, Schema, resolve }
+import multilingual { Field, Language, Policy, Record, RecordError, Resolved, Schema, resolve }
 import ./listing { listing, listing_schema, reader_of }
 
 fn resolved_for(record: Record, tags: Str, policy: Policy) -> Resolved {
@@ -27,6 +27,32 @@ test "a critical field never uses an outdated translation" {
   policy = each(Policy.all)
   expect resolved_for(record, "fr de", policy).values["warning"] == "warning in de"
   expect resolved_for(record, "fr", policy).values["warning"] == "warning in en"
+}
+
+test "new text can't take an earlier revision, whose translations would pass as current" {
+  var record = listing([("warning", "fr", "2")])
+  record.set_source("warning", "Gets hot", revision: "3")
+  expect record.set_source("warning", "Recalled", revision: "2") fails RecordError {
+    field: "warning",
+    reason: :reused_revision,
+  }
+
+  resolved = resolved_for(record, "fr", each(Policy.all))
+  expect resolved.values["warning"] == "Gets hot"
+  expect resolved.work.any(item => item.field == "warning" and item.need == :outdated)
+}
+
+test "an earlier text can come back with its revision, and its translations with it" {
+  var record = listing([("warning", "fr", "2")])
+  record.set_source("warning", "Gets hot", revision: "3")
+  record.set_source("warning", "warning in en", revision: "2")
+  expect resolved_for(record, "fr", :skip_outdated).values["warning"] == "warning in fr"
+}
+
+test "a late translation of an earlier revision isn't shown as the warning" {
+  var record = listing([("warning", "fr", "2")])
+  record.set_translation("warning", Language("fr"), "Ancien", made_from: "1")
+  expect resolved_for(record, "fr", each(Policy.all)).values["warning"] == "warning in en"
 }
 
 test "a blank doesn't hide a warning that has changed since" {
