@@ -1,7 +1,7 @@
 // The harms that must never come to a reader, for any record, schema, reader and policy. This file
 // is only here for its proofs, and the package's users can't import it.
 
-import ./multilingual { Policy, Reader, Record, Schema, resolve }
+import ./multilingual { Language, Policy, Reader, Record, Schema, resolve }
 
 pub fn linked_fields_share_a_language(
   record: Record,
@@ -50,6 +50,54 @@ pub fn critical_fields_are_current(
       }
     }
   )
+}
+
+pub type Edit =
+  | source(field: Text, text: Text, revision: Text)
+  | translation(field: Text, language: Language, text: Text, made_from: Text)
+  | blank(field: Text, language: Language, made_from: Text)
+  | removal(field: Text, language: Language)
+
+// A translator works from the record as it's `seen`. If a critical field's text is different after
+// any edits, then nothing that they made from it is shown, whenever it was stored.
+pub fn changed_text_retires_its_translations(
+  seen: Record,
+  edits: [Edit],
+  schema: Schema,
+  reader: Reader,
+  policy: Policy,
+) -> ProofOnly<Bool> {
+  claim if succeeds { result }
+
+  var record = copy seen
+  for change in edits {
+    invariant every name, was in seen.fields { record.text_at(name, was.revision) == was.text }
+
+    apply(edit record, change) catch _ {}  // The caller may carry on after a refusal.
+  }
+
+  languages = resolve(record, schema, reader, policy).languages
+  proof_only(
+    every group in schema.groups {
+      every field in group {
+        if (field.is_critical or policy == :skip_outdated)
+            and seen.fields.get(field.name) is some(was)
+            and record.fields[field.name].text != was.text {
+          record.translation(field.name, languages[field.name])?.made_from != was.revision
+        }
+      }
+    }
+  )
+}
+
+fn apply(edit record: Record, change: Edit) {
+  match change {
+    :source(field, text, revision) => record.set_source(field, text, revision)
+    :translation(field, language, text, made_from) =>
+      record.set_translation(field, language, text, made_from)
+    :blank(field, language, made_from) => record.set_blank(field, language, made_from)
+    :removal(field, language) => _ = record.remove_translation(field, language)
+  }
 }
 
 // If a group is up to date in the reader's first language, nothing from another language shows

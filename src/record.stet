@@ -39,6 +39,15 @@ pub type Record { pub readonly language: Language, pub readonly fields: Map<Text
 
   claim every method { @language == old @language }
 
+  // A revision stands for the same text for good.
+  claim every method {
+    every name: Text {
+      every revision: Text {
+        if (old self).text_at(name, revision) is some(was) { @text_at(name, revision) == was }
+      }
+    }
+  }
+
   // Otherwise storing a translation could make an outdated one pass as current.
   claim every method except [set_source] {
     every name: Text { @has_same_source(old self, name) }
