@@ -27,12 +27,26 @@ pub fn Language.new(tag: Str) -> Language fails InvalidLanguage {
 // Returns the more general language that this one is a form of, such as "fr" for "fr-CA". A script
 // is never dropped, since someone who reads zh-Hant or sr-Latn may not be able to read zh or sr.
 pub fn Language.parent(self) -> Language? {
+  claim never panics
+  claim terminates
+  claim if result is some(parent) { (parent.tag + "-").is_prefix_of(@tag) }
+
   var subtags = @tag.split('-').list()
   if is_script(try subtags.pop()) { return none }
 
   // A single letter, such as the x of "en-x-pirate", only introduces the subtags after it.
   last = try subtags.find_last_where(subtag => subtag.size > 1)
+  proof parts_rejoin(@tag, @tag.parts('-'), "-")
+  proof joins_to_prefix(@tag.parts('-'), last + 1)
+  prove subtags[..=last] == @tag.parts('-')[..last + 1]
   Language { tag: subtags[..=last].join("-") }
+}
+
+proof fn joins_to_prefix(subtags: [[u8]], count: Int) {
+  require 0 < count < subtags.size
+  claim (subtags[..count].join("-") + "-").is_prefix_of(subtags.join("-"))
+
+  if count < subtags.size - 1 { joins_to_prefix(subtags[..subtags.size - 1], count) }
 }
 
 // In the standard spelling, only a script has four characters and begins with a capital.
