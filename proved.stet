@@ -1,7 +1,7 @@
 // The harms that must never come to a reader, for any record, schema, reader and policy. This file
 // is only here for its proofs, and the package's users can't import it.
 
-import ./multilingual { Language, Policy, Reader, Record, Schema, resolve }
+import ./multilingual { Fallbacks, Language, Policy, Reader, Record, Schema, resolve }
 
 pub fn linked_fields_share_a_language(
   record: Record,
@@ -120,6 +120,39 @@ pub fn blanks_stay_blank(
         every field in group {
           if record.fields[field.name].translations[first].is_blank {
             values[field.name].is_empty()
+          }
+        }
+      }
+    }
+  )
+}
+
+// If a group is up to date in a language that the reader asked for, then whatever the fallbacks,
+// it's shown in a language of their chain, and never in one that they put after that one.
+pub fn readers_order_is_kept(
+  record: Record,
+  schema: Schema,
+  preferences: [Language],
+  fallbacks: Fallbacks,
+  policy: Policy,
+) -> ProofOnly<Bool> {
+  claim if succeeds { result }
+
+  reader = Reader(preferences, fallbacks)
+  languages = resolve(record, schema, reader, policy).languages
+  proof_only(
+    every group in schema.groups {
+      every at, wanted in preferences {
+        if every field in group {
+          if record.fields.get(field.name) is some(entry) and wanted != record.language {
+            entry.translations.get(wanted)?.made_from == entry.revision
+          }
+        } {
+          every field in group {
+            if languages.get(field.name) is some(shown) {
+              reader.chain.has(shown)
+                and (preferences[..=at].has(shown) or not preferences.has(shown))
+            }
           }
         }
       }

@@ -21,6 +21,29 @@ pub fn Reader.new(preferences: [Language], fallbacks: Fallbacks = Map()) -> Read
   claim terminates
   claim result.chain.all_distinct(language => language)
 
+  // The chain has all that the reader asked for, in their order.
+  claim every language in preferences { result.chain.has(language) }
+  claim keeps_order(result.chain, preferences)
+
+  // Anything else is a fallback of an earlier language. None is left out, or put off until after
+  // the reader's next preference.
+  claim every at, language in result.chain {
+    preferences.has(language) or is_reached(language, result.chain[..at], fallbacks)
+  }
+
+  claim every language in result.chain {
+    every next: Language {
+      if leads_to(language, next, fallbacks) { result.chain.has(next) }
+    }
+  }
+
+  claim follows_at_once(result.chain, preferences, fallbacks)
+
+  claim every at, language in result.chain {
+    result.parent_at[at]
+      == if language.parent() is some(parent) { result.chain.find(parent) } else { none }
+  }
+
   var chain = List<Language>(), named = Set<Language>(), waiting = List<Language>()
   push_new(edit waiting, edit named, preferences)
   while waiting.pop() is some(language) {
@@ -34,6 +57,29 @@ pub fn Reader.new(preferences: [Language], fallbacks: Fallbacks = Map()) -> Read
     invariant every each: Language { named.has(each) == (chain.has(each) or waiting.has(each)) }
     invariant chain.all_distinct(each => each) and waiting.all_distinct(each => each)
     invariant every each in waiting { not chain.has(each) }
+    invariant every each in preferences { named.has(each) }
+    invariant keeps_order(chain, preferences)
+    invariant every j, upper in waiting {
+      if preferences.has(upper) {
+        (every i in 0..j { is_ahead(preferences, upper, waiting[i]) }) and every done in chain {
+          if preferences.has(done) { is_ahead(preferences, done, upper) }
+        }
+      } else {
+        is_reached(upper, chain, fallbacks)
+      }
+    }
+
+    invariant every at, each in chain {
+      preferences.has(each) or is_reached(each, chain[..at], fallbacks)
+    }
+
+    invariant every done in chain {
+      every next: Language {
+        if leads_to(done, next, fallbacks) { named.has(next) }
+      }
+    }
+
+    invariant follows_at_once(chain, preferences, fallbacks)
 
     push_new(edit waiting, edit named, fallbacks_of(language, fallbacks))
     chain.push(language)
@@ -45,6 +91,8 @@ pub fn Reader.new(preferences: [Language], fallbacks: Fallbacks = Map()) -> Read
 }
 
 fn fallbacks_of(language: Language, fallbacks: Fallbacks) -> List<Language> {
+  claim every next: Language { result.has(next) == leads_to(language, next, fallbacks) }
+
   if fallbacks.get(language) is some(listed) { return listed }
   if language.parent() is some(parent) { [parent] } else { [] }
 }
@@ -83,4 +131,37 @@ fn push_new(edit waiting: List<Language>, edit named: Set<Language>, languages: 
 // Whether a list has both languages, and first names `a` before it first names `b`.
 pub spec fn is_ahead(languages: [Language], a: Language, b: Language) -> Bool {
   languages.find(a) is some(i) and languages.find(b) is some(j) and i < j
+}
+
+spec fn keeps_order(chain: [Language], preferences: [Language]) -> Bool {
+  every j, later in chain {
+    every i in 0..j {
+      if preferences.has(chain[i]) and preferences.has(later) {
+        is_ahead(preferences, chain[i], later)
+      }
+    }
+  }
+}
+
+// Whether `next` is one of a language's own fallbacks.
+pub spec fn leads_to(language: Language, next: Language, fallbacks: Fallbacks) -> Bool {
+  if fallbacks.has(language) { fallbacks[language].has(next) } else { language.parent() == next }
+}
+
+spec fn is_reached(language: Language, earlier: [Language], fallbacks: Fallbacks) -> Bool {
+  any other in earlier { leads_to(other, language, fallbacks) }
+}
+
+// Whether each preference comes after all the fallbacks of the languages ahead of it, except those
+// that the reader placed themselves.
+spec fn follows_at_once(chain: [Language], preferences: [Language], fallbacks: Fallbacks) -> Bool {
+  every at, preference in chain {
+    every i in 0..at {
+      every next: Language {
+        if preferences.has(preference) and leads_to(chain[i], next, fallbacks) {
+          preferences.has(next) or chain[..at].has(next)
+        }
+      }
+    }
+  }
 }
