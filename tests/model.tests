@@ -1,21 +1,30 @@
 // Compares the package with a plain model, which has its own types and calls nothing of the
 // package's. Where the package searches, the model ranks every language and takes the best.
 
-import multilingual { Field, Language, Policy, Reader, Record, Schema, resolve }
+import multilingual { Fallbacks, Field, Language, Policy, Reader, Record, Schema, resolve }
 
-table Tongue | tag: Str | parent: Str? {
-  en         | "en"     | none
-  en_us      | "en-US"  | "en"
-  fr         | "fr"     | none
-  fr_ca      | "fr-CA"  | "fr"
-  de         | "de"     | none
+table Tongue | tag: Str     | parent: Str? {
+  en         | "en"         | none
+  en_us      | "en-US"      | "en"
+  fr         | "fr"         | none
+  fr_ca      | "fr-CA"      | "fr"
+  de         | "de"         | none
+  de_ch      | "de-CH"      | "de"
+  de_ch_1996 | "de-CH-1996" | "de-CH"
 }
 
 type State = missing | current | outdated | blank | outdated_blank
 
 // A field has a state for each Tongue. The one for the source language is ignored.
-data Column { is_critical: Bool, is_absent: Bool, states: [State; 5] }
-data World { source: Tongue, groups: List<List<Column>>, preferences: List<Tongue>, policy: Policy }
+data Column { is_critical: Bool, is_absent: Bool, states: [State; 7] }
+
+data World {
+  source: Tongue,
+  groups: List<List<Column>>,
+  preferences: List<Tongue>,
+  fallbacks: Map<Tongue, List<Tongue>> = Map(),
+  policy: Policy,
+}
 
 fn World.state(self, column: Column, tongue: Tongue) -> State {
   if column.is_absent or tongue == @source { :current } else { column.states[Int(tongue)] }
@@ -24,12 +33,21 @@ fn World.state(self, column: Column, tongue: Tongue) -> State {
 fn is_old(state: State) -> Bool { state is :outdated | :outdated_blank }
 
 fn World.chain(self) -> List<Tongue> {
-  var chain = List<Tongue>()
-  for tongue in @preferences {
-    _ = chain.push_unique(tongue)
-    for other in Tongue.all {
-      if tongue.parent == other.tag and not @preferences.has(other) { _ = chain.push_unique(other) }
-    }
+  var named = Set<Tongue>()
+  @expand(@preferences, edit named)
+}
+
+// Each language that a list is the first to name, followed by what it falls back to.
+fn World.expand(self, listed: [Tongue], edit named: Set<Tongue>) -> List<Tongue> {
+  var fresh = List<Tongue>(), chain = List<Tongue>()
+  for tongue in listed {
+    if named.add(tongue) { fresh.push(tongue) }
+  }
+
+  for tongue in fresh {
+    parents = Tongue.all.filter(other => tongue.parent == other.tag)
+    chain.push(tongue)
+    chain.append(@expand(@fallbacks.get(tongue) else parents, edit named))
   }
 
   chain
@@ -97,6 +115,14 @@ fn World.schema(self) -> Schema {
   }))
 }
 
+fn languages_of(tongues: [Tongue]) -> List<Language> { tongues.map(tongue => Language(tongue.tag)) }
+
+fn World.reader(self) -> Reader {
+  var fallbacks = Fallbacks()
+  for tongue, listed in @fallbacks { fallbacks[Language(tongue.tag)] = languages_of(listed) }
+  Reader(languages_of(@preferences), fallbacks)
+}
+
 fn World.compare(self) {
   var shown = List<(Text, Text, Text, Bool)>(), urgent = List<Text>(), other = List<Text>()
   for g, group in @groups {
@@ -121,7 +147,9 @@ fn World.compare(self) {
     }
   }
 
-  reader = Reader(@preferences.map(tongue => Language(tongue.tag)))
+  reader = @reader()
+  expect reader.chain == languages_of(@chain())
+
   resolved = resolve(@record(), @schema(), reader, @policy)
   expect shown == resolved.values.map((name, text) => {
     (copy name, copy text, copy resolved.languages[name].tag, resolved.outdated.has(name))
@@ -132,7 +160,10 @@ fn World.compare(self) {
   })
 }
 
-test "any record resolves as it does in the model" (world: World) { world.compare() }
+test "any record resolves as it does in the model" (world: World) {
+  world.compare()
+  World { ..world, fallbacks: Map() }.compare()
+}
 
 // Generated groups are seldom complete in a language, so this tries all the small ones.
 test "two linked fields resolve as in the model, whatever their states in two languages" {
@@ -145,16 +176,45 @@ test "two linked fields resolve as in the model, whatever their states in two la
           first = Column {
             is_critical,
             is_absent: false,
-            states: [:missing, :missing, a, b, :missing],
+            states: [:missing, :missing, a, b, :missing, :missing, :missing],
           }
 
           second = Column {
             is_critical: false,
             is_absent: false,
-            states: [:missing, :missing, c, d, :missing],
+            states: [:missing, :missing, c, d, :missing, :missing, :missing],
           }
 
           World { source: :en, groups: [[first, second]], preferences, policy }.compare()
+        }
+      }
+    }
+  }
+}
+
+test "a field resolves as in the model, whatever its states in three forms of one language" {
+  (source, policy) = (each(Tongue.en, Tongue.de, Tongue.de_ch_1996), each(Policy.all))
+  rules: List<(Tongue, List<Tongue>)> = each(
+    [],
+    [(:de_ch, [])],
+    [(:de_ch_1996, [:de])],
+    [(:de_ch_1996, [:fr, :de_ch])],
+    [(:de, [:de_ch_1996, :fr])],
+  )
+
+  states = [State.missing, :current, :outdated]
+  for first in [Tongue.de, :de_ch_1996] {
+    for a in states {
+      for b in states {
+        for c in states {
+          column = Column {
+            is_critical: false,
+            is_absent: false,
+            states: [:missing, :missing, :current, :missing, a, b, c],
+          }
+
+          fallbacks = Map.of_pairs(rules)
+          World { source, groups: [[column]], preferences: [first], fallbacks, policy }.compare()
         }
       }
     }
