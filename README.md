@@ -82,7 +82,7 @@ A translation, blank or not, is outdated if its `made_from` differs from its fie
 ## Translation work
 `work` has each translation that's `:missing` or `:outdated` in the language that was chosen for a field, or in one that the reader would have preferred. An item has its `field`, `language`, `need`, `is_critical` and the `revision` to translate, and critical ones come first. A missing fr-CA is left out if fr was tried too, unless part of the group is already in fr-CA.
 
-Readers can ask for any language, so keep only the items for those that you publish in. For a record's whole backlog, resolve it once for each of those.
+Readers can ask for any language, so keep only the items for those that you publish in, and for their parents: a field that has neither pt-BR nor pt is listed under pt. For a record's whole backlog, resolve it once for each language that you publish in, and give that language an empty list of fallbacks, so that the work is listed under its own tag.
 
 ## JSON
 After `import json`, `json.encode` writes a `Record` or a result, and `json.decode_strict<Record>(text)` reads a record:

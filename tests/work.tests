@@ -1,4 +1,4 @@
-import multilingual { Language, Policy, Record, Work, resolve }
+import multilingual { Language, Policy, Reader, Record, Work, resolve }
 import ./listing { listing, listing_schema, reader_of }
 
 fn work_for(record: Record, tags: Str, policy: Policy = :skip_outdated) -> List<Text> {
@@ -61,4 +61,14 @@ test "a regional form is work once it's begun, or if its parent wasn't tried" {
   record.set_translation("description", Language("fr-CA"), "Vieux", made_from: "1")
   expect work_for(record, "fr-CA") == ["fr-CA subtitle missing", "fr-CA description outdated"]
   expect work_for(record, "de-CH fr de").has("de-CH warning missing")
+}
+
+test "a regional language's own backlog takes a reader who has no fallback from it" {
+  brazilian = Language("pt-BR")
+  record = listing([("title", "pt-BR", "2"), ("subtitle", "pt-BR", "2")])
+  expect work_for(record, "pt-BR") == ["pt warning missing", "pt description missing"]
+
+  reader = Reader([brazilian], Map.of_pairs([(brazilian, [])]))
+  expect resolve(record, listing_schema(), reader).work.map(item => "{item.language} {item.field}")
+    == ["pt-BR warning", "pt-BR description"]
 }
