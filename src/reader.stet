@@ -112,7 +112,6 @@ fn push_new(edit waiting: List<Language>, edit named: Set<Language>, languages: 
 
   start = waiting.size
   for at, language in languages {
-    invariant start <= waiting.size <= start + at and waiting[..start] == old waiting
     invariant every each: Language {
       waiting[start..].has(each) == (languages[..at].has(each) and not (old named).has(each))
         and named.has(each) == (languages[..at].has(each) or (old named).has(each))

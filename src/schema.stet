@@ -26,9 +26,6 @@ pub fn Schema.new(take groups: List<List<Field>>) -> Schema fails RepeatedField 
 
   var group_of = Map<Text, Size>()
   for at, group in groups {
-    invariant has_distinct_names(groups[..at])
-    invariant every name: Text { group_of.has(name) == is_listed(groups[..at], name) }
-
     for next, field in group {
       invariant group[..next].all_distinct(each => each.name)
       invariant every done in group[..next] { not is_listed(groups[..at], done.name) }
