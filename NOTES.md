@@ -12,6 +12,8 @@
 4. A reader gets the first language in their chain that the rules allow, and the source text if there's none.
 5. Every field of my record comes back, with the very text that I gave for the language that it's said to be in.
 6. If a reader is shown an outdated translation, or misses a language because of one, it's on the list of work. Nothing that's up to date is on that list.
+7. An edit changes only what I named, and one that's refused changes nothing.
+8. A reader's chain keeps their languages in the order that they gave, whatever the fallbacks.
 
 ## Other rules
 - A translation of "" is refused, since it could mean either missing or blank. Text that's only spaces is kept as it is.

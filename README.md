@@ -103,7 +103,29 @@ For every record, schema, chain and policy (multilingual.stet and proved.stet):
 - Each item of work really is missing or outdated. Every outdated translation that was shown, or was ahead of the one shown, is listed.
 - `resolve` always ends, never panics, and fails only for a field that the schema doesn't list.
 
-A translation that `set_translation` or `set_blank` accepts is stored as given, and neither they nor `set_source` change any other translation.
+For every edit of a record (src/record.stet and proved.stet):
+- `set_translation` and `set_blank` succeed exactly when the field has source text, the language isn't the source's, and `made_from` isn't empty, nor `set_translation`'s text. `set_source` succeeds unless its revision is empty, or is one that the field has had for a different text.
+- What's accepted is stored as given, and what's refused changes nothing. `remove_translation` removes and returns the one that it's asked for.
+- No edit changes any other translation. Only `set_source` changes a source text or a revision, and only its own field's.
+- If a critical field's text is different after any sequence of edits, no translation of the revision that it had before is shown, even one that arrives late.
+
+For every list of preferences and all fallbacks (src/reader.stet and proved.stet):
+- Building the chain ends and never panics, even if fallbacks form a cycle.
+- The chain has every preference in the reader's order, and no language twice.
+- The rest of it is exactly the fallbacks that those lead to. Each comes after a language that leads to it, and before the reader's next preference.
+- A group that's up to date in a language that the reader asked for is never shown in one that they put later.
+
+`Schema` keeps the groups that it's given, and refuses them only if they repeat a name.
+
+## Where the proofs stop
+- `made_from` is taken on trust. Nothing can tell that a translator worked from some other text.
+- A record only knows the revisions that it has been given. If you build it afresh, or read it from JSON without `earlier`, a new text can take an old revision, and that revision's translations then pass as current.
+- A chain's proofs take parents from `Language.parent`. It's proved to cut the tag short at a hyphen. Which hyphen, and that a script is never dropped, are only tested.
+- All of them assume that memory doesn't run out.
+
+A record that's read from JSON is checked at run time. It's refused if it has an empty revision, a translation into its source language, one that isn't clearly a text or a blank, or two texts for one revision.
 
 ## What's only tested
-Reading tags, building a reader's chain (and that this ends when fallbacks form a cycle), which missing translations count as work, the order of fields and of work, removing a translation, and JSON. `resolve` is also compared with a plain model, on generated records.
+Reading tags, the order among the fallbacks that follow one preference, which missing translations count as work, an item's `is_critical`, the order of fields and of work, which reason a refusal gives, and reading and writing JSON.
+
+Two plain models check generated cases: tests/model.tests has chains and `resolve`, with fallbacks and tags of up to three subtags, and tests/edits.tests has sequences of edits.

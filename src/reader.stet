@@ -59,6 +59,8 @@ pub fn Reader.new(preferences: [Language], fallbacks: Fallbacks = Map()) -> Read
     invariant every each in waiting { not chain.has(each) }
     invariant every each in preferences { named.has(each) }
     invariant keeps_order(chain, preferences)
+
+    // The preferences that are left are at the bottom of the stack, with the next one uppermost.
     invariant every j, upper in waiting {
       if preferences.has(upper) {
         (every i in 0..j { is_ahead(preferences, upper, waiting[i]) }) and every done in chain {
