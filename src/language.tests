@@ -15,6 +15,10 @@ test "what isn't a tag is refused" {
 
 expect Language("en-ninechars") fails InvalidLanguage { tag: "en-ninechars" }
 
+test "a tag that's long enough to fill memory with its parents is refused" {
+  expect Language("en" + "-ab".repeat(10_000)) fails InvalidLanguage { .. }
+}
+
 fn parent_of(tag: Str) -> Text? { Language(tag).parent()?.tag }
 
 test "a parent is a tag without its last subtag" {
