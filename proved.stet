@@ -159,3 +159,18 @@ pub fn readers_order_is_kept(
     }
   )
 }
+
+// Whatever tag a reader sends, its parents can only add so many languages to their chain.
+pub fn ancestors_are_few(tag: Str) -> Int {
+  claim if succeeds { result <= 255 }
+
+  var language = Language(tag), count = 0
+  while language.parent() is some(parent) {
+    invariant count + language.tag.size <= 255
+
+    language = parent
+    count += 1
+  }
+
+  count
+}

@@ -1,7 +1,12 @@
 // Language tags, such as "fr" or "zh-Hant-TW" (RFC 5646).
 
+// A chain holds all of a tag's parents, which take room by the square of its length, and a reader
+// can send any tag. RFC 5646 (4.4.1) allows a limit, if it's at least 35.
+const max_tag_size = 255
+
 // The tag is kept in one standard spelling, so "pt_br" and "pt-BR" are the same language.
 pub type Language { pub readonly tag: Text }
+  claim @tag.size <= max_tag_size
 
 pub Language is Equal
 
