@@ -51,7 +51,7 @@ The title is German because French lacks its subtitle, the offer is blank in Fre
 ## Calls
 | Call | What it does |
 |-|-|
-| `Language(tag)` | Reads a tag such as `pt-BR` or `pt_br`, or fails with `InvalidLanguage`. |
+| `Language(tag)` | Reads a tag such as `pt-BR` or `pt_br`, of up to 255 characters, or fails with `InvalidLanguage`. |
 | `Schema(groups)` | Lists every field that a record may have, or fails with `RepeatedField`. |
 | `Reader(preferences, fallbacks)` | Works out the reader's `chain` of languages. `fallbacks` is optional. |
 | `Record(language)` | Starts a record whose source text is in that language. |
@@ -111,6 +111,7 @@ For every edit of a record (src/record.stet and proved.stet):
 
 For every list of preferences and all fallbacks (src/reader.stet and proved.stet):
 - Building the chain ends and never panics, even if fallbacks form a cycle.
+- No tag is over 255 characters, or leads to more than that many parents.
 - The chain has every preference in the reader's order, and no language twice.
 - The rest of it is exactly the fallbacks that those lead to. Each comes after a language that leads to it, and before the reader's next preference.
 - A group that's up to date in a language that the reader asked for is never shown in one that they put later.

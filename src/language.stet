@@ -11,7 +11,7 @@ pub type Language { pub readonly tag: Text }
 pub Language is Equal
 
 pub Language is Shown, FromText {
-  misfit = "must be a language tag, such as fr or pt-BR"
+  misfit = "must be a language tag of at most 255 characters, such as fr or pt-BR"
 
   fn text(self) -> Text { @tag }
   fn read(text: Str) -> Language? { Language { tag: try standard_spelling(text) } }
@@ -20,7 +20,13 @@ pub Language is Shown, FromText {
 pub data InvalidLanguage { tag: Text }
 
 pub InvalidLanguage is Shown {
-  fn text(self) -> Text { "\"{@tag}\" isn't a language tag, such as fr or pt-BR" }
+  fn text(self) -> Text {
+    if @tag.size > max_tag_size {
+      return "a language tag can't be over {max_tag_size} characters"
+    }
+
+    "\"{@tag}\" isn't a language tag, such as fr or pt-BR"
+  }
 }
 
 // Reads a tag in any case, with "-" or "_" between its subtags. Only its shape is checked, and not
@@ -57,7 +63,7 @@ proof fn joins_to_prefix(subtags: [[u8]], count: Int) {
 // In the standard spelling, only a script has four characters and begins with a capital.
 fn is_script(subtag: Str) -> Bool { subtag.size == 4 and subtag[0] is 'A'..='Z' }
 
-// Returns none if the text doesn't have the shape of a tag.
+// Returns none if the text doesn't have the shape of a tag, or is too long.
 fn standard_spelling(tag: Str) -> Text? {
   var spelling = "", is_extension = false
   for subtag in tag.replace("_", "-").split('-') {
@@ -72,7 +78,7 @@ fn standard_spelling(tag: Str) -> Text? {
     if subtag.size == 1 { is_extension = true }
   }
 
-  if spelling.size == 1 { none } else { spelling }
+  if 2 <= spelling.size <= max_tag_size { spelling } else { none }
 }
 
 fn is_subtag(subtag: Str) -> Bool {

@@ -19,6 +19,14 @@ test "a tag that's long enough to fill memory with its parents is refused" {
   expect Language("en" + "-ab".repeat(10_000)) fails InvalidLanguage { .. }
 }
 
+test "a tag may have 255 characters, and the error for more says so" {
+  longest = "eng" + "-ab".repeat(84)
+  expect Language(longest).tag.size == 255
+  expect Language(longest + "c") fails InvalidLanguage { .. }
+  expect Language.read(longest + "c") is none
+  expect "{InvalidLanguage { tag: longest + "c" }}" == "a language tag can't be over 255 characters"
+}
+
 fn parent_of(tag: Str) -> Text? { Language(tag).parent()?.tag }
 
 test "a parent is a tag without its last subtag" {
