@@ -100,7 +100,7 @@ For every record, schema, chain and policy (multilingual.stet and proved.stet):
 - A critical field shows its source text or a translation of the present revision. Under `:skip_outdated`, so does every field.
 - Each group gets the first language in the chain that the policy allows, or else the source. A blank counts as a translation, and a missing one doesn't.
 - The result has exactly the record's fields, each with the record's text for the language reported, and `outdated` names exactly the outdated ones.
-- Each item of work really is missing or outdated. Every outdated translation that was shown, or was ahead of the one shown, is listed.
+- Each item of work really is missing or outdated. Every outdated translation that was shown, or was ahead of the one shown, is listed. So is every missing one that was ahead of it, unless that language's parent was tried too, or the reader was shown a direct form of it.
 - `resolve` always ends, never panics, and fails only for a field that the schema doesn't list.
 
 For every edit of a record (src/record.stet and proved.stet):
@@ -127,6 +127,6 @@ For every list of preferences and all fallbacks (src/reader.stet and proved.stet
 A record that's read from JSON is checked at run time. It's refused if it has an empty revision, a translation into its source language, one that isn't clearly a text or a blank, or two texts for one revision.
 
 ## What's only tested
-Reading tags, the order among the fallbacks that follow one preference, which missing translations count as work, an item's `is_critical`, the order of fields and of work, which reason a refusal gives, and reading and writing JSON.
+Reading tags, the order among the fallbacks that follow one preference, whether a missing translation is listed when another form of its language could stand in, that no work is listed twice, an item's `is_critical`, the order of fields and of work, which reason a refusal gives, and reading and writing JSON.
 
 Two plain models check generated cases: tests/model.tests has chains and `resolve`, with fallbacks and tags of up to three subtags, and tests/edits.tests has sequences of edits.

@@ -89,7 +89,7 @@ pub fn resolve(
     }
   }
 
-  // All the work is real, and no outdated translation that mattered to this reader is left out.
+  // All the work is real, and nothing that this reader lacked is left out.
   claim if succeeds {
     every item in result.work { rules.is_needed(record, item) }
   }
@@ -98,7 +98,7 @@ pub fn resolve(
     every group in schema.groups {
       every field in group {
         if result.languages.get(field.name) is some(language) {
-          rules.lists_outdated(result.work, record, field.name, reader.chain, language)
+          rules.lists_work(result.work, record, field.name, reader, language)
         }
       }
     }

@@ -12,6 +12,9 @@ pub type Reader {
   // Where each language's parent is in the chain, if it's there.
   pub readonly parent_at: List<Int?>,
 } where parent_at.size == chain.size
+  claim every at, language in @chain {
+    @parent_at[at] == if language.parent() is some(parent) { @chain.find(parent) } else { none }
+  }
 
 // The preferences are the languages that the reader asked for, best first. Each is followed by its
 // fallbacks and theirs. A language keeps the place where it was first named, so a fallback never
@@ -38,11 +41,6 @@ pub fn Reader.new(preferences: [Language], fallbacks: Fallbacks = Map()) -> Read
   }
 
   claim follows_at_once(result.chain, preferences, fallbacks)
-
-  claim every at, language in result.chain {
-    result.parent_at[at]
-      == if language.parent() is some(parent) { result.chain.find(parent) } else { none }
-  }
 
   var chain = List<Language>(), named = Set<Language>(), waiting = List<Language>()
   push_new(edit waiting, edit named, preferences)

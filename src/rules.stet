@@ -1,8 +1,9 @@
 // The terms that the package's claims are written in. None of this is compiled, and it calls none
-// of the code that it judges.
+// of the code that it judges, except for `Language.parent`.
 
 import ./choice { Policy }
 import ./language { Language }
+import ./reader { Reader }
 import ./record { Record }
 import ./schema { Field }
 import ./work { Work }
@@ -68,18 +69,38 @@ pub spec fn is_listed(work: [Work], name: Text, language: Language) -> Bool {
   any item in work { item.field == name and item.language == language }
 }
 
-// Whether the work has each outdated translation of a field, in the language that it's shown in and
-// in those ahead of that one.
-pub spec fn lists_outdated(
+// Whether the chain gets to a language no later than the one that's shown.
+spec fn is_tried(chain: [Language], shown: Language, language: Language) -> Bool {
+  chain.find(language) is some(at) and not chain[..at].has(shown)
+}
+
+// Whether a more or less general form of a language spares it from needing its own translations.
+spec fn has_stand_in(reader: Reader, shown: Language, language: Language) -> Bool {
+  shown.parent() == language
+    or (language.parent() is some(parent) and is_tried(reader.chain, shown, parent))
+}
+
+// Whether a field's translation in a language has to be on the list of work.
+pub spec fn is_owed(
+  record: Record,
+  name: Text,
+  reader: Reader,
+  shown: Language,
+  language: Language,
+) -> Bool {
+  if not is_tried(reader.chain, shown, language) { return false }
+  is_outdated(record, name, language)
+    or (is_missing(record, name, language) and not has_stand_in(reader, shown, language))
+}
+
+pub spec fn lists_work(
   work: [Work],
   record: Record,
   name: Text,
-  chain: [Language],
+  reader: Reader,
   shown: Language,
 ) -> Bool {
-  every at, language in chain {
-    if is_outdated(record, name, language) and not chain[..at].has(shown) {
-      is_listed(work, name, language)
-    }
+  every language in reader.chain {
+    if is_owed(record, name, reader, shown, language) { is_listed(work, name, language) }
   }
 }

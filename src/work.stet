@@ -3,7 +3,7 @@
 import ./language { Language }
 import ./reader { Reader }
 import ./record { Record, Revision }
-import ./rules { is_listed, is_needed, is_outdated, lists_outdated }
+import ./rules { is_listed, is_needed, is_owed, lists_work }
 import ./schema { Field }
 
 pub type Need = missing | outdated
@@ -21,9 +21,7 @@ pub fn list_work(
   require chosen.size == groups.size
   claim every item in result { is_needed(record, item) }
   claim every at, group in groups {
-    every field in group {
-      lists_outdated(result, record, field.name, reader.chain, chosen[at])
-    }
+    every field in group { lists_work(result, record, field.name, reader, chosen[at]) }
   }
 
   var work = List<Work>()
@@ -44,15 +42,15 @@ fn add_work(
 ) {
   claim work.size >= old work.size and work[..old work.size] == old work
   claim every item in work[old work.size..] { is_needed(record, item) }
-  claim every field in group {
-    lists_outdated(work, record, field.name, reader.chain, chosen)
-  }
+  claim every field in group { lists_work(work, record, field.name, reader, chosen) }
 
   tried = if reader.chain.find(chosen) is some(at) { at + 1 } else { reader.chain.size }
   parent_of_chosen = chosen.parent()
   for at, language in reader.chain[..tried] {
     invariant every field in group {
-      lists_outdated(work, record, field.name, reader.chain[..at], chosen)
+      every done in reader.chain[..at] {
+        if is_owed(record, field.name, reader, chosen, done) { is_listed(work, field.name, done) }
+      }
     }
 
     if language == record.language { continue }
@@ -66,11 +64,15 @@ fn add_work(
 
     for next, field in group {
       invariant every each in group {
-        lists_outdated(work, record, each.name, reader.chain[..at], chosen)
+        every done in reader.chain[..at] {
+          if is_owed(record, each.name, reader, chosen, done) { is_listed(work, each.name, done) }
+        }
       }
 
       invariant every done in group[..next] {
-        if is_outdated(record, done.name, language) { is_listed(work, done.name, language) }
+        if is_owed(record, done.name, reader, chosen, language) {
+          is_listed(work, done.name, language)
+        }
       }
 
       if work_for(record, field, language) is some(item) { work.push(item) }
