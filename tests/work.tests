@@ -72,3 +72,10 @@ test "a regional language's own backlog takes a reader who has no fallback from 
   expect resolve(record, listing_schema(), reader).work.map(item => "{item.language} {item.field}")
     == ["pt-BR warning", "pt-BR description"]
 }
+
+test "a language has a backlog even if the source is in a regional form of it" {
+  (source, published) = each(("pt-BR", Language("pt")), ("zh-TW", Language("zh")))
+  reader = Reader([published], Map.of_pairs([(published, [])]))
+  expect resolve(listing([], source), listing_schema(), reader).work.map(item => item.field)
+    == ["warning", "title", "subtitle", "description"]
+}
