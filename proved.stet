@@ -174,3 +174,26 @@ pub fn ancestors_are_few(tag: Str) -> Int {
 
   count
 }
+
+// The README's way to list a backlog: whatever isn't up to date in a language is listed under that
+// language's own tag, whatever the source language is.
+pub fn backlog_is_whole(
+  record: Record,
+  schema: Schema,
+  language: Language,
+  policy: Policy,
+) -> ProofOnly<Bool> {
+  claim if succeeds { result }
+
+  var fallbacks = Fallbacks()
+  fallbacks[language] = []
+  work = resolve(record, schema, Reader([language], fallbacks), policy).work
+  proof_only(
+    every name,
+    entry in record.fields {
+      language == record.language
+        or entry.translations.get(language)?.made_from == entry.revision
+        or any item in work { item.field == name and item.language == language }
+    },
+  )
+}
