@@ -25,5 +25,4 @@
 - A language keeps the place where it was first named: `[de-CH, fr, de]` tries fr before de.
 - Linked fields need the very same tag, so a group isn't split between fr-CA and fr.
 - A critical field doesn't make the rest of its group critical.
-- A missing translation isn't work if the reader was given a direct form of that language, such as en-US for en, unless part of the group is already translated into it.
 - Only a tag's shape is checked. Old and new codes for one language, such as iw and he, are different unless a fallback joins them.

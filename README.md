@@ -80,7 +80,7 @@ A translation, blank or not, is outdated if its `made_from` differs from its fie
 | `:allow_outdated` | whenever it's the first that's found |
 
 ## Translation work
-`work` has each translation that's `:missing` or `:outdated` in the language that was chosen for a field, or in one that the reader would have preferred. An item has its `field`, `language`, `need`, `is_critical` and the `revision` to translate, and critical ones come first. A missing fr-CA is left out if fr was tried too, unless part of the group is already in fr-CA.
+`work` has each translation that's `:missing` or `:outdated` in the language that was chosen for a field, or in one that the reader would have preferred. An item has its `field`, `language`, `need`, `is_critical` and the `revision` to translate, and critical ones come first. A missing fr-CA is left out if fr was tried too, and a missing en if the reader was shown en-US. But it's listed if part of the group is already in that language, or if you gave the language an empty list of fallbacks.
 
 Readers can ask for any language, so keep only the items for those that you publish in, and for their parents: a field that has neither pt-BR nor pt is listed under pt. For a record's whole backlog, resolve it once for each language that you publish in, and give that language an empty list of fallbacks, so that the work is listed under its own tag.
 
@@ -101,6 +101,7 @@ For every record, schema, chain and policy (multilingual.stet and proved.stet):
 - Each group gets the first language in the chain that the policy allows, or else the source. A blank counts as a translation, and a missing one doesn't.
 - The result has exactly the record's fields, each with the record's text for the language reported, and `outdated` names exactly the outdated ones.
 - Each item of work really is missing or outdated. Every outdated translation that was shown, or was ahead of the one shown, is listed. So is every missing one that was ahead of it, unless that language's parent was tried too, or the reader was shown a direct form of it.
+- A backlog that's listed as above has every field that's missing or outdated in its language.
 - `resolve` always ends, never panics, and fails only for a field that the schema doesn't list.
 
 For every edit of a record (src/record.stet and proved.stet):

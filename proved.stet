@@ -187,7 +187,10 @@ pub fn backlog_is_whole(
 
   var fallbacks = Fallbacks()
   fallbacks[language] = []
-  work = resolve(record, schema, Reader([language], fallbacks), policy).work
+  reader = Reader([language], fallbacks)
+  prove reader.chain[0] == language
+  prove reader.standalone.has(language)
+  work = resolve(record, schema, reader, policy).work
   proof_only(
     every name,
     entry in record.fields {

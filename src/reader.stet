@@ -3,7 +3,7 @@
 import ./language { Language }
 
 // What to try after a language, best first. An entry takes the place of the language's parent, so
-// an empty one means that nothing is tried for it.
+// an empty one means that nothing is tried for it, and that it needs its own translations.
 pub type Fallbacks = Map<Language, List<Language>>
 
 // Make one for each reader, and use it for all the records that they see.
@@ -11,6 +11,8 @@ pub type Reader {
   pub readonly chain: List<Language>,
   // Where each language's parent is in the chain, if it's there.
   pub readonly parent_at: List<Int?>,
+  // The chain's languages that were given an empty list of fallbacks.
+  pub readonly standalone: Set<Language>,
 } where parent_at.size == chain.size
   claim every at, language in @chain {
     @parent_at[at] == if language.parent() is some(parent) { @chain.find(parent) } else { none }
@@ -41,6 +43,10 @@ pub fn Reader.new(preferences: [Language], fallbacks: Fallbacks = Map()) -> Read
   }
 
   claim follows_at_once(result.chain, preferences, fallbacks)
+
+  claim every language in result.chain {
+    result.standalone.has(language) == (fallbacks.has(language) and fallbacks[language].is_empty())
+  }
 
   var chain = List<Language>(), named = Set<Language>(), waiting = List<Language>()
   push_new(edit waiting, edit named, preferences)
@@ -87,7 +93,8 @@ pub fn Reader.new(preferences: [Language], fallbacks: Fallbacks = Map()) -> Read
 
   places = Set.of(chain)
   parent_at = chain.map(language => places.position(try language.parent()))
-  Reader { chain, parent_at }
+  standalone = Set.of(chain.filter(language => fallbacks.get(language)?.size == 0))
+  Reader { chain, parent_at, standalone }
 }
 
 fn fallbacks_of(language: Language, fallbacks: Fallbacks) -> List<Language> {

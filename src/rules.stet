@@ -76,6 +76,7 @@ spec fn is_tried(chain: [Language], shown: Language, language: Language) -> Bool
 
 // Whether a more or less general form of a language spares it from needing its own translations.
 spec fn has_stand_in(reader: Reader, shown: Language, language: Language) -> Bool {
+  if reader.standalone.has(language) { return false }
   shown.parent() == language
     or (language.parent() is some(parent) and is_tried(reader.chain, shown, parent))
 }

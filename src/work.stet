@@ -57,10 +57,14 @@ fn add_work(
 
     // Nobody translates everything into fr-CA as well as fr. So a language is left alone if its
     // parent was tried too, or if the reader was given a form of it, unless the group is partly
-    // translated into it.
+    // translated into it, or the caller said that nothing stands in for it.
     is_covered =
       (reader.parent_at[at] is some(parent) and parent < tried) or parent_of_chosen == language
-    if is_covered and not is_started(record, group, language) { continue }
+    if is_covered
+        and not reader.standalone.has(language)
+        and not is_started(record, group, language) {
+      continue
+    }
 
     for next, field in group {
       invariant every each in group {

@@ -78,6 +78,7 @@ fn World.wanted(self, group: [Column], tried: [Tongue]) -> List<Tongue> {
     has_stand_in =
       tried.any(other => tongue.parent == other.tag) or @best(group).parent == tongue.tag
     not has_stand_in
+      or @fallbacks.get(tongue) is some([])
       or group.any(column => not column.is_absent and @state(column, tongue) != :missing)
   })
 }
@@ -193,10 +194,11 @@ test "two linked fields resolve as in the model, whatever their states in two la
 }
 
 test "a field resolves as in the model, whatever its states in three forms of one language" {
-  (source, policy) = (each(Tongue.en, Tongue.de, Tongue.de_ch_1996), each(Policy.all))
+  (source, policy) = (each(Tongue.en, Tongue.de, Tongue.de_ch, Tongue.de_ch_1996), each(Policy.all))
   rules: List<(Tongue, List<Tongue>)> = each(
     [],
     [(:de_ch, [])],
+    [(:de, [])],
     [(:de_ch_1996, [:de])],
     [(:de_ch_1996, [:fr, :de_ch])],
     [(:de, [:de_ch_1996, :fr])],
