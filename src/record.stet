@@ -33,7 +33,8 @@ fn Entry.text_at(self, revision: Str) -> read Text? {
 // `language` is the language of the source text.
 pub type Record { pub readonly language: Language, pub readonly fields: Map<Text, Entry> }
   // Otherwise a field would have two texts in that language.
-  claim every _, entry in @fields { not entry.translations.has(@language) }
+  claim every _, entry in @fields { not entry.translations.has(@language) },
+    "can't have a translation into the language of its source"
   claim every _, entry in @fields { not entry.earlier.has(entry.revision) },
     "can't have a field's present revision among its earlier ones"
 

@@ -64,3 +64,17 @@ test "JSON can't give a revision two texts" {
   expect json.decode<Record>(source) fails json.Error { .. }
   expect json.decode_strict<Record>(source) fails json.Error { .. }
 }
+
+test "JSON can't give a source text an empty revision" {
+  source = each(with_earlier(`"":"Warm"`), with_earlier("").replace(`"2"`, `""`))
+  expect json.decode<Record>(source) fails json.Error { .. }
+  expect json.decode_strict<Record>(source) fails json.Error { .. }
+}
+
+fn refusal_of(source: Str) -> Text? {
+  _ = json.decode_strict<Record>(source) catch e { return "{e}" }
+  none
+}
+
+expect refusal_of(with_translations(`"en":{"text":"Very hot","made_from":"2"}`))
+  == "can't have a translation into the language of its source"
