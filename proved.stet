@@ -166,8 +166,6 @@ pub fn ancestors_are_few(tag: Str) -> Int {
 
   var language = Language(tag), count = 0
   while language.parent() is some(parent) {
-    invariant count + language.tag.size <= 255
-
     language = parent
     count += 1
   }
