@@ -1,24 +1,27 @@
 # Notes
 
 ## Open questions
+- **May source text take a revision that only a translation has named?** If a warning starts at revision 2 with French made from 1, any new text may take revision 1, and the old French then shows as current. It's accepted, since the French may just have arrived ahead of its source. Refusing would stop that mistake, but also that order of arrival, and a return to a text that the record was never given.
+- **Should a blank hold when its language is passed over?** A blank that's outdated, or whose linked field is missing, is passed over like any translation. So an offer that was blanked for French readers comes back in English once its source is edited. Keeping the blank could hide new text, or split a group.
+- **Should tags imply a region or a script?** Nothing is guessed without fallbacks. So a reader of `[en, fr]` gets French when the source is en-US, zh-TW leads to zh and not to zh-Hant, and zh-Hans doesn't lead to zh. The alternative is a built-in table of likely regions and scripts.
+- **May a late, outdated translation replace a current one?** The one that's stored last wins, so the current text is lost and becomes work again. Refusing it would also refuse one that's ahead of its source, since revisions have no order.
 - **May a record keep its earlier source texts?** Rule 2 needs them, to tell a text that has come back from a new one under an old revision. So a record and its JSON grow by one text for each revision, and withdrawn wording stays in them, though never in a result.
 - **May a critical field be deliberately blank?** The spec says that a blank stops the fallback, and makes no exception. So a blank warning is shown as blank, but only while it was made from the current text.
 - **Whose work is the "list of translation work"?** It's taken to be what this reader lacked, and not the backlog of every language.
 
 ## Rules that must always hold
 1. Fields that I linked always come from one language.
-2. A critical field never shows a translation of outdated text, not even a blank one, whatever the policy. So one revision of a field never stands for two texts.
-3. A translation that I left blank on purpose is shown as blank. One that's missing sends the reader on to their next language.
+2. A critical field never shows a translation of outdated text, not even a blank one, whatever the policy. So a record never accepts two source texts for one revision of a field.
+3. A translation that I left blank on purpose is shown as blank wherever a text in its place would be shown. One that's missing sends the reader on to their next language.
 4. A reader gets the first language in their chain that the rules allow, and the source text if there's none.
 5. Every field of my record comes back, with the very text that I gave for the language that it's said to be in.
-6. If a reader is shown an outdated translation, or misses a language because of one, it's on the list of work. Nothing that's up to date is on that list.
+6. If a reader is shown an outdated translation, or misses a language because of one, it's on the list of work. Nothing that's up to date is on that list, and a language's backlog has all that it lacks.
 7. An edit changes only what I named, and one that's refused changes nothing.
 8. A reader's chain keeps their languages in the order that they gave, whatever the fallbacks.
 
 ## Other rules
 - A translation of "" is refused, since it could mean either missing or blank. Text that's only spaces is kept as it is.
 - A translation into the source language is refused, and so is one of a field that has no source text yet.
-- The translation that's stored last replaces the one before, even if it was made from an older revision.
 - Source text may be empty, and its translations can still be missing. To need none, leave the field out of the record.
 - A schema's field that a record doesn't have is left out of the result, even if it's critical, and doesn't hold back its group.
 - The source language is used at its own place in the chain, ahead of languages that the reader likes less.

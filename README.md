@@ -60,7 +60,7 @@ The title is German because French lacks its subtitle, the offer is blank in Fre
 | `resolve(record, schema, reader, policy)` | Returns `values`, their `languages`, the set of fields shown `outdated`, and `work`. It fails with `UnknownField` if the record has a field that the schema doesn't list. `policy` is optional. |
 
 ## Fallback chains
-Each language that the reader asks for is followed by its parents, so `[fr-CA, de]` tries fr-CA, fr and de. If none will do, the reader gets the source text. A script is never dropped, so zh-Hant doesn't lead to zh.
+Each language that the reader asks for is followed by its parents, so `[fr-CA, de]` tries fr-CA, fr and de. If none will do, the reader gets the source text. A script that a tag names is never dropped, so zh-Hant doesn't lead to zh, though zh-TW does.
 
 Nothing else is guessed: en doesn't lead to en-US, nor pt to pt-BR. **If your source or translations have regional tags, give fallbacks that lead to them.** An entry replaces its language's parent.
 ```stet
@@ -121,13 +121,13 @@ For every list of preferences and all fallbacks (src/reader.stet and proved.stet
 
 ## Where the proofs stop
 - `made_from` is taken on trust. Nothing can tell that a translator worked from some other text.
-- A record only knows the revisions that it has been given. If you build it afresh, or read it from JSON without `earlier`, a new text can take an old revision, and that revision's translations then pass as current.
-- A chain's proofs take parents from `Language.parent`. It's proved to cut the tag short at a hyphen. Which hyphen, and that a script is never dropped, are only tested.
+- A record only knows the revisions that it has been given source text for, and a translation's `made_from` doesn't count. If you build it afresh, or read it from JSON without `earlier`, a new text can take an old revision, and that revision's translations then pass as current.
+- A chain's proofs take parents from `Language.parent`. It's proved to cut the tag short at a hyphen. Which tags have a parent, which hyphen, and that a script is never dropped, are only tested.
 - All of them assume that memory doesn't run out.
 
 A record that's read from JSON is checked at run time. It's refused if it has an empty revision, a translation into its source language, one that isn't clearly a text or a blank, or two texts for one revision.
 
 ## What's only tested
-Reading tags, the order among the fallbacks that follow one preference, whether a missing translation is listed when another form of its language could stand in, that no work is listed twice, an item's `is_critical`, the order of fields and of work, which reason a refusal gives, and reading and writing JSON.
+Reading tags, which policy is the default, the order among the fallbacks that follow one preference, whether a missing translation is listed when another form of its language could stand in, that no work is listed twice, an item's `is_critical`, the order of fields and of work, which reason a refusal gives, and reading and writing JSON.
 
 Two plain models check generated cases: tests/model.tests has chains and `resolve`, with fallbacks and tags of up to three subtags, and tests/edits.tests has sequences of edits.

@@ -50,6 +50,12 @@ test "a blank completes a linked group" {
   expect languages_for(record, "fr") == "fr fr en en"
 }
 
+test "a blank is passed over with the rest of an incomplete group" {
+  var record = listing([])
+  record.set_blank("subtitle", Language("fr"), made_from: "2")
+  expect resolve(record, listing_schema(), reader_of("fr")).values["subtitle"] == "subtitle in en"
+}
+
 test "an outdated translation is passed over, and takes its group with it" {
   record = listing([("title", "fr", "2"), ("subtitle", "fr", "1"), ("description", "fr", "1")])
   expect languages_for(record, "fr") == "en en en en"

@@ -49,6 +49,13 @@ test "an earlier text can come back with its revision, and its translations with
   expect resolved_for(record, "fr", :skip_outdated).values["warning"] == "warning in fr"
 }
 
+test "a translation that arrives ahead of its source is shown once the source has come" {
+  var record = listing([("warning", "fr", "3")])
+  expect resolved_for(record, "fr", :allow_outdated).values["warning"] == "warning in en"
+  record.set_source("warning", "Recalled", revision: "3")
+  expect resolved_for(record, "fr", :skip_outdated).values["warning"] == "warning in fr"
+}
+
 test "a late translation of an earlier revision isn't shown as the warning" {
   var record = listing([("warning", "fr", "2")])
   record.set_translation("warning", Language("fr"), "Ancien", made_from: "1")
