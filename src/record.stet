@@ -49,6 +49,18 @@ pub type Record { pub readonly language: Language, pub readonly fields: Map<Text
     }
   }
 
+  // A stored translation only ever becomes current for the very text that it's known to be of.
+  claim every method {
+    every name: Text {
+      every language: Language {
+        if (old self).translation(name, language) is some(stored)
+            and stored.made_from == @fields[name].revision {
+          (old self).text_at(name, stored.made_from) == @fields[name].text
+        }
+      }
+    }
+  }
+
   // Otherwise storing a translation could make an outdated one pass as current.
   claim every method except [set_source] {
     every name: Text { @has_same_source(old self, name) }
