@@ -1,7 +1,6 @@
 # Notes
 
 ## Open questions
-- **May source text take a revision that only a translation has named?** If a warning starts at revision 2 with French made from 1, any new text may take revision 1, and the old French then shows as current. It's accepted, since the French may just have arrived ahead of its source. Refusing would stop that mistake, but also that order of arrival, and a return to a text that the record was never given.
 - **Should a blank hold when its language is passed over?** A blank that's outdated, or whose linked field is missing, is passed over like any translation. So an offer that was blanked for French readers comes back in English once its source is edited. Keeping the blank could hide new text, or split a group.
 - **Should tags imply a region or a script?** Nothing is guessed without fallbacks. So a reader of `[en, fr]` gets French when the source is en-US, zh-TW leads to zh and not to zh-Hant, and zh-Hans doesn't lead to zh. The alternative is a built-in table of likely regions and scripts.
 - **May a late, outdated translation replace a current one?** The one that's stored last wins, so the current text is lost and becomes work again. Refusing it would also refuse one that's ahead of its source, since revisions have no order.
@@ -18,6 +17,7 @@
 6. If a reader is shown an outdated translation, or misses a language because of one, it's on the list of work. Nothing that's up to date is on that list, and a language's backlog has all that it lacks.
 7. An edit changes only what I named, and one that's refused changes nothing.
 8. A reader's chain keeps their languages in the order that they gave, whatever the fallbacks.
+9. Changing a source text never makes a stored translation current, unless the record knows that it was made from that very text.
 
 ## Other rules
 - A translation of "" is refused, since it could mean either missing or blank. Text that's only spaces is kept as it is.

@@ -73,6 +73,8 @@ reader = Reader([Language("pt-PT"), Language("zh-TW")], fallbacks)  // pt-PT, pt
 ## Outdated translations
 A translation, blank or not, is outdated if its `made_from` differs from its field's `revision`. A revision is any text that isn't empty, such as a counter or a hash of the source text. A record keeps the source text of each revision that a field has had, and `set_source` refuses to give one of them a different text. Going back to an earlier text with its own revision is fine, and makes its translations current again.
 
+If one of a field's stored translations, blank or not, was made from a revision that's neither its present one nor an earlier one, the record can't know what text was translated. So `set_source` refuses that revision with `:translated_revision`. Use another, or remove those translations first. If you know that one is right, store it again after its source.
+
 | Policy | A field that isn't critical uses an outdated translation |
 |-|-|
 | `:skip_outdated`, the default | never |
@@ -92,7 +94,7 @@ After `import json`, `json.encode` writes a `Record` or a result, and `json.deco
   "fr": {"is_blank": true, "made_from": "1"}
 }}}}
 ```
-A field may also have `"earlier": {"REVISION": "TEXT"}`, with the source texts that it had before. Leave that out to forget them, and then it's up to you not to reuse their revisions.
+A field may also have `"earlier": {"REVISION": "TEXT"}`, with the source texts that it had before. Leave that out to forget them. A forgotten revision that a stored translation names is then refused, even for the text that it had, and it's up to you not to reuse the others.
 
 ## What's proved
 For every record, schema, chain and policy (multilingual.stet and proved.stet):
@@ -105,9 +107,10 @@ For every record, schema, chain and policy (multilingual.stet and proved.stet):
 - `resolve` always ends, never panics, and fails only for a field that the schema doesn't list.
 
 For every edit of a record (src/record.stet and proved.stet):
-- `set_translation` and `set_blank` succeed exactly when the field has source text, the language isn't the source's, and `made_from` isn't empty, nor `set_translation`'s text. `set_source` succeeds unless its revision is empty, or is one that the field has had for a different text.
+- `set_translation` and `set_blank` succeed exactly when the field has source text, the language isn't the source's, and `made_from` isn't empty, nor `set_translation`'s text. `set_source` succeeds unless its revision is empty, is one that the field has had for a different text, or is one that only a stored translation of the field has named.
 - What's accepted is stored as given, and what's refused changes nothing. `remove_translation` removes and returns the one that it's asked for.
 - No edit changes any other translation. Only `set_source` changes a source text or a revision, and only its own field's.
+- No edit makes a stored translation current, unless the record already had that very text under the revision that it was made from.
 - If a critical field's text is different after any sequence of edits, no translation of the revision that it had before is shown, even one that arrives late.
 
 For every list of preferences and all fallbacks (src/reader.stet and proved.stet):
@@ -121,7 +124,7 @@ For every list of preferences and all fallbacks (src/reader.stet and proved.stet
 
 ## Where the proofs stop
 - `made_from` is taken on trust. Nothing can tell that a translator worked from some other text.
-- A record only knows the revisions that it has been given source text for, and a translation's `made_from` doesn't count. If you build it afresh, or read it from JSON without `earlier`, a new text can take an old revision, and that revision's translations then pass as current.
+- A record only knows the revisions that it has source text for, and those that its stored translations name. A new text can take any other, such as a draft's, or an old one if you build the record afresh or read it from JSON without `earlier`. A translation of the draft or the old text that's stored after that passes as current.
 - A chain's proofs take parents from `Language.parent`. It's proved to cut the tag short at a hyphen. Which tags have a parent, which hyphen, and that a script is never dropped, are only tested.
 - All of them assume that memory doesn't run out.
 

@@ -68,7 +68,13 @@ pub type Record { pub readonly language: Language, pub readonly fields: Map<Text
 
 pub Record is Json
 
-pub type Refusal = empty_revision | reused_revision | empty_text | no_source | source_language
+pub type Refusal =
+  | empty_revision
+  | reused_revision
+  | empty_text
+  | no_source
+  | source_language
+  | translated_revision
 
 pub data RecordError { field: Text, reason: Refusal }
 
@@ -76,12 +82,14 @@ pub RecordError is Shown {
   fn text(self) -> Text { "the field \"{@field}\" {explain(@reason)}" }
 }
 
-table explain(reason: Refusal) -> Str {
-  :empty_revision  => "was given an empty revision"
-  :reused_revision => "needs a new revision for its new source text"
-  :empty_text      => "was given an empty translation: leave it out, or use set_blank"
-  :no_source       => "has no source text to translate"
-  :source_language => "can't be translated into the language of its source"
+table explain(reason: Refusal) -> Text {
+  :empty_revision      => "was given an empty revision"
+  :reused_revision     => "needs a new revision for its new source text"
+  :empty_text          => "was given an empty translation: leave it out, or use set_blank"
+  :no_source           => "has no source text to translate"
+  :source_language     => "can't be translated into the language of its source"
+  :translated_revision => "has translations of an unknown text with that revision: "
+    + "use another revision, or remove those translations first"
 }
 
 pub fn Record.new(take language: Language) -> Record {
@@ -92,10 +100,10 @@ pub fn Record.new(take language: Language) -> Record {
 
 // Adds a field, or changes its source text. Its translations are kept, and those that weren't made
 // from this revision are now outdated. A revision that the field has ever had for another text is
-// refused, since that text's translations would pass as current.
+// refused, since that text's translations would pass as current. So is one that only a translation
+// has named, since there's no telling what text that was made from.
 pub fn Record.set_source(edit self, field: Str, text: Str, revision: Str) fails RecordError {
-  claim fails
-    == (revision.is_empty() or ((old self).text_at(field, revision) is some(was) and was != text))
+  claim succeeds == (old self).can_set_source(field, text, revision)
   claim if succeeds {
     @fields[field].text == text and @fields[field].revision == revision
   } else {
@@ -115,8 +123,10 @@ pub fn Record.set_source(edit self, field: Str, text: Str, revision: Str) fails 
 
   if revision.is_empty() { fail RecordError { field, reason: :empty_revision } }
   edit entry = @fields.get_or_insert(field, Entry { text, revision })
-  if entry.text_at(revision) is some(was) and was != text {
-    fail RecordError { field, reason: :reused_revision }
+  if entry.text_at(revision) is some(was) {
+    if was != text { fail RecordError { field, reason: :reused_revision } }
+  } else if entry.translations.any((_, translation) => translation.made_from == revision) {
+    fail RecordError { field, reason: :translated_revision }
   }
 
   if entry.revision == revision { return }
@@ -175,6 +185,13 @@ fn Record.store(edit self, field: Str, language: Language, text: Str, made_from:
   if language == @language { fail RecordError { field, reason: :source_language } }
   edit entry = @fields.get(field) else fail RecordError { field, reason: :no_source }
   entry.translations[language] = Translation { text, is_blank: text.is_empty(), made_from }
+}
+
+spec fn Record.can_set_source(self, field: Str, text: Str, revision: Str) -> Bool {
+  if revision.is_empty() { return false }
+  if @text_at(field, revision) is some(was) { return was == text }
+  entry = @fields.get(field) else return true
+  every _, translation in entry.translations { translation.made_from != revision }
 }
 
 // What's already stored for the field in that language makes no difference.

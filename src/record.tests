@@ -63,3 +63,7 @@ test "a blank is stored, and a removed translation isn't" {
 
 expect "{RecordError { field: "titel", reason: :no_source }}"
   == `the field "titel" has no source text to translate`
+
+expect "{RecordError { field: "title", reason: :translated_revision }}"
+  == `the field "title" has translations of an unknown text with that revision: `
+    + "use another revision, or remove those translations first"

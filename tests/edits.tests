@@ -55,7 +55,9 @@ fn Model.refusal(self, change: Edit) -> Refusal? {
     :source(_, _, :empty) => :empty_revision
     :source(name, words, stamp) => {
       is_reused = Words.all.any(was => was != words and @accepted.has(:source(name, was, stamp)))
-      if is_reused { :reused_revision } else { none }
+      if is_reused { return :reused_revision }
+      is_translated = Tongue.all.any(tongue => @translation(name, tongue)?.1 == stamp)
+      if is_translated and not @accepted.has(change) { :translated_revision } else { none }
     }
     :translate(_, _, :empty, _) => :empty_text
     :translate(_, _, _, :empty) | :blank(_, _, :empty) => :empty_revision

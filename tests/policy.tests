@@ -49,10 +49,18 @@ test "an earlier text can come back with its revision, and its translations with
   expect resolved_for(record, "fr", :skip_outdated).values["warning"] == "warning in fr"
 }
 
-test "a translation that arrives ahead of its source is shown once the source has come" {
+test "a translation that arrives ahead of its source is only shown if it's stored again after it" {
   var record = listing([("warning", "fr", "3")])
   expect resolved_for(record, "fr", :allow_outdated).values["warning"] == "warning in en"
+  expect record.set_source("warning", "Recalled", revision: "3") fails RecordError {
+    field: "warning",
+    reason: :translated_revision,
+  }
+
+  french = Language("fr")
+  ahead = record.remove_translation("warning", french) else panic("it was stored")
   record.set_source("warning", "Recalled", revision: "3")
+  record.set_translation("warning", french, ahead.text, ahead.made_from)
   expect resolved_for(record, "fr", :skip_outdated).values["warning"] == "warning in fr"
 }
 

@@ -1,9 +1,11 @@
 // Edits that arrive out of order, such as a source after its translation.
 
+import json
 import multilingual { Field, Language, Policy, Record, RecordError, Resolved, Schema, resolve }
 import ./listing { reader_of }
 
 const french = Language("fr")
+const german = Language("de")
 
 fn page_for(record: Record, tags: Str, policy: Policy = :skip_outdated) -> Resolved {
   schema = Schema([[Field { name: "warning", is_critical: true }], [Field { name: "offer" }]])
@@ -18,7 +20,7 @@ test "new text can't take a revision that only a translation has named" {
   record.set_translation("warning", french, "Sans danger.", made_from: "1")
   expect record.set_source("warning", "Do not immerse.", revision: "1") fails RecordError {
     field: "warning",
-    ..,
+    reason: :translated_revision,
   }
 
   expect shown(page_for(record, "fr"), "warning") == "en: Gets hot."
@@ -27,4 +29,59 @@ test "new text can't take a revision that only a translation has named" {
   expect page_for(record, "fr").work
       .map(item => { "{item.field} {item.need} {item.language} {item.revision}" })
     == ["warning outdated fr 3"]
+}
+
+test "a blank holds its revision too, until it's removed" {
+  var record = Record(Language("en"))
+  record.set_source("offer", "Free", revision: "1")
+  record.set_blank("offer", german, made_from: "2")
+  expect record.set_source("offer", "Free in the UK", revision: "2") fails RecordError {
+    field: "offer",
+    reason: :translated_revision,
+  }
+
+  _ = record.remove_translation("offer", german)
+  record.set_source("offer", "Free in the UK", revision: "2")
+  record.set_blank("offer", german, made_from: "2")
+  page = page_for(record, "de")
+  expect shown(page, "offer") == "de: "
+  expect page.work.is_empty()
+}
+
+test "another field's translation doesn't hold a revision" {
+  var record = Record(Language("en"))
+  record.set_source("warning", "Gets hot.", revision: "1")
+  record.set_source("offer", "Free", revision: "1")
+  record.set_blank("warning", german, made_from: "2")
+  expect record.set_source("offer", "Free in the UK", revision: "2") succeeds
+}
+
+fn reworded_warning() -> Record {
+  var record = Record(Language("en"))
+  record.set_source("warning", "Gets hot.", revision: "1")
+  record.set_translation("warning", french, "Devient chaud.", made_from: "1")
+  record.set_source("warning", "Do not immerse.", revision: "2")
+  record
+}
+
+test "a translated revision can come back with the text that the record has for it" {
+  var record = reworded_warning()
+  expect record.set_source("warning", "Other", revision: "1") fails RecordError {
+    field: "warning",
+    reason: :reused_revision,
+  }
+
+  record.set_source("warning", "Gets hot.", revision: "1")
+  expect shown(page_for(record, "fr"), "warning") == "fr: Devient chaud."
+}
+
+test "a translated revision can't come back once its text is forgotten" {
+  saved = json.encode(reworded_warning()).replace(`,"earlier":{"1":"Gets hot."}`, "")
+  var record = json.decode_strict<Record>(saved)
+  expect record.set_source("warning", each("Other", "Gets hot."), revision: "1") fails RecordError {
+    field: "warning",
+    reason: :translated_revision,
+  }
+
+  expect record == json.decode_strict<Record>(saved)
 }
