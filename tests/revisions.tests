@@ -85,3 +85,29 @@ test "a translated revision can't come back once its text is forgotten" {
 
   expect record == json.decode_strict<Record>(saved)
 }
+
+test "a translation that isn't current can't replace one that is" {
+  var record = Record(Language("en"))
+  record.set_source("warning", "Gets hot.", revision: "1")
+  record.set_source("warning", "Do not immerse.", revision: "2")
+  record.set_translation("warning", french, "Ne pas immerger.", made_from: "2")
+  expect record.set_translation("warning", french, "Devient chaud.", made_from: "1") fails _
+
+  page = page_for(record, "fr")
+  expect shown(page, "warning") == "fr: Ne pas immerger."
+  expect page.work.is_empty()
+}
+
+fn blanked_offer() -> Record {
+  var record = Record(Language("en"))
+  record.set_source("offer", "Free", revision: "1")
+  record.set_source("offer", "Free in the UK", revision: "2")
+  record.set_blank("offer", french, made_from: "2")
+  record
+}
+
+test "a late translation can't replace a current blank" {
+  var record = blanked_offer()
+  expect record.set_translation("offer", french, "Gratuit", made_from: "1") fails _
+  expect shown(page_for(record, "fr"), "offer") == "fr: "
+}
