@@ -61,6 +61,17 @@ pub type Record { pub readonly language: Language, pub readonly fields: Map<Text
     }
   }
 
+  // A translation that's up to date may be removed, but never replaced by one that isn't.
+  claim every method {
+    every name: Text {
+      every language: Language {
+        if (old self).is_current(name, language) and @translation(name, language) is some(stored) {
+          stored.made_from == (old self).fields[name].revision
+        }
+      }
+    }
+  }
+
   // Otherwise storing a translation could make an outdated one pass as current.
   claim every method except [set_source] {
     every name: Text { @has_same_source(old self, name) }
@@ -197,6 +208,11 @@ spec fn Record.can_set_source(self, field: Str, text: Str, revision: Str) -> Boo
 // What's already stored for the field in that language makes no difference.
 spec fn Record.can_store(self, field: Str, language: Language, made_from: Str) -> Bool {
   @fields.has(field) and language != @language and not made_from.is_empty()
+}
+
+// Whether a field has a translation in a language, blank or not, of its present revision.
+spec fn Record.is_current(self, name: Str, language: Language) -> Bool {
+  @translation(name, language) is some(stored) and stored.made_from == @fields[name].revision
 }
 
 // The source text that a field was given under a revision, if it has ever had that revision.
