@@ -3,7 +3,6 @@
 ## Open questions
 - **Should a blank hold when its language is passed over?** A blank that's outdated, or whose linked field is missing, is passed over like any translation. So an offer that was blanked for French readers comes back in English once its source is edited. Keeping the blank could hide new text, or split a group.
 - **Should tags imply a region or a script?** Nothing is guessed without fallbacks. So a reader of `[en, fr]` gets French when the source is en-US, zh-TW leads to zh and not to zh-Hant, and zh-Hans doesn't lead to zh. The alternative is a built-in table of likely regions and scripts.
-- **May a late, outdated translation replace a current one?** The one that's stored last wins, so the current text is lost and becomes work again. Refusing it would also refuse one that's ahead of its source, since revisions have no order.
 - **May a record keep its earlier source texts?** Rule 2 needs them, to tell a text that has come back from a new one under an old revision. So a record and its JSON grow by one text for each revision, and withdrawn wording stays in them, though never in a result.
 - **May a critical field be deliberately blank?** The spec says that a blank stops the fallback, and makes no exception. So a blank warning is shown as blank, but only while it was made from the current text.
 - **Whose work is the "list of translation work"?** It's taken to be what this reader lacked, and not the backlog of every language.
@@ -18,6 +17,7 @@
 7. An edit changes only what I named, and one that's refused changes nothing.
 8. A reader's chain keeps their languages in the order that they gave, whatever the fallbacks.
 9. Changing a source text never makes a stored translation current, unless the record knows that it was made from that very text.
+10. A translation that's up to date is never replaced by one that isn't.
 
 ## Other rules
 - A translation of "" is refused, since it could mean either missing or blank. Text that's only spaces is kept as it is.

@@ -75,6 +75,8 @@ A translation, blank or not, is outdated if its `made_from` differs from its fie
 
 If one of a field's stored translations, blank or not, was made from a revision that's neither its present one nor an earlier one, the record can't know what text was translated. So `set_source` refuses that revision with `:translated_revision`. Use another, or remove those translations first. If you know that one is right, store it again after its source.
 
+A current translation, blank or not, is only replaced by another of the present revision. `set_translation` and `set_blank` refuse any other with `:outdated_translation`. Otherwise the last one stored wins. Both refusals apply to every field, critical or not, and are only given if no other reason applies.
+
 | Policy | A field that isn't critical uses an outdated translation |
 |-|-|
 | `:skip_outdated`, the default | never |
@@ -107,10 +109,11 @@ For every record, schema, chain and policy (multilingual.stet and proved.stet):
 - `resolve` always ends, never panics, and fails only for a field that the schema doesn't list.
 
 For every edit of a record (src/record.stet and proved.stet):
-- `set_translation` and `set_blank` succeed exactly when the field has source text, the language isn't the source's, and `made_from` isn't empty, nor `set_translation`'s text. `set_source` succeeds unless its revision is empty, is one that the field has had for a different text, or is one that only a stored translation of the field has named.
+- `set_translation` and `set_blank` succeed exactly when the field has source text, the language isn't the source's, `made_from` isn't empty, nor `set_translation`'s text, and they wouldn't replace a current translation with an outdated one. `set_source` succeeds unless its revision is empty, is one that the field has had for a different text, or is one that only a stored translation of the field has named.
 - What's accepted is stored as given, and what's refused changes nothing. `remove_translation` removes and returns the one that it's asked for.
 - No edit changes any other translation. Only `set_source` changes a source text or a revision, and only its own field's.
 - No edit makes a stored translation current, unless the record already had that very text under the revision that it was made from.
+- No edit replaces a current translation, blank or not, with one that isn't.
 - If a critical field's text is different after any sequence of edits, no translation of the revision that it had before is shown, even one that arrives late.
 
 For every list of preferences and all fallbacks (src/reader.stet and proved.stet):

@@ -86,6 +86,7 @@ pub type Refusal =
   | no_source
   | source_language
   | translated_revision
+  | outdated_translation
 
 pub data RecordError { field: Text, reason: Refusal }
 
@@ -94,13 +95,14 @@ pub RecordError is Shown {
 }
 
 table explain(reason: Refusal) -> Text {
-  :empty_revision      => "was given an empty revision"
-  :reused_revision     => "needs a new revision for its new source text"
-  :empty_text          => "was given an empty translation: leave it out, or use set_blank"
-  :no_source           => "has no source text to translate"
-  :source_language     => "can't be translated into the language of its source"
-  :translated_revision => "has translations of an unknown text with that revision: "
+  :empty_revision       => "was given an empty revision"
+  :reused_revision      => "needs a new revision for its new source text"
+  :empty_text           => "was given an empty translation: leave it out, or use set_blank"
+  :no_source            => "has no source text to translate"
+  :source_language      => "can't be translated into the language of its source"
+  :translated_revision  => "has translations of an unknown text with that revision: "
     + "use another revision, or remove those translations first"
+  :outdated_translation => "has a current translation in that language, which an outdated one can't replace"
 }
 
 pub fn Record.new(take language: Language) -> Record {
@@ -146,7 +148,8 @@ pub fn Record.set_source(edit self, field: Str, text: Str, revision: Str) fails 
   entry.revision = revision
 }
 
-// Adds or replaces a translation. `made_from` is the revision that its translator worked from.
+// Adds or replaces a translation. `made_from` is the revision that its translator worked from. A
+// current translation is only replaced by another current one.
 pub fn Record.set_translation(edit self, field: Str, language: Language, text: Str, made_from: Str)
     fails RecordError {
   claim succeeds == (not text.is_empty() and (old self).can_store(field, language, made_from))
@@ -195,6 +198,12 @@ fn Record.store(edit self, field: Str, language: Language, text: Str, made_from:
   if made_from.is_empty() { fail RecordError { field, reason: :empty_revision } }
   if language == @language { fail RecordError { field, reason: :source_language } }
   edit entry = @fields.get(field) else fail RecordError { field, reason: :no_source }
+  if made_from != entry.revision
+      and entry.translations.get(language) is some(stored)
+      and not entry.is_outdated(stored) {
+    fail RecordError { field, reason: :outdated_translation }
+  }
+
   entry.translations[language] = Translation { text, is_blank: text.is_empty(), made_from }
 }
 
@@ -205,9 +214,11 @@ spec fn Record.can_set_source(self, field: Str, text: Str, revision: Str) -> Boo
   every _, translation in entry.translations { translation.made_from != revision }
 }
 
-// What's already stored for the field in that language makes no difference.
 spec fn Record.can_store(self, field: Str, language: Language, made_from: Str) -> Bool {
-  @fields.has(field) and language != @language and not made_from.is_empty()
+  @fields.has(field)
+    and language != @language
+    and not made_from.is_empty()
+    and (made_from == @fields[field].revision or not @is_current(field, language))
 }
 
 // Whether a field has a translation in a language, blank or not, of its present revision.

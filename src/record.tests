@@ -39,6 +39,7 @@ test "a translation that's refused changes nothing" {
     ("title", "fr", "Urne", "", Refusal.empty_revision),
     ("title", "EN", "Urn", "1", Refusal.source_language),
     ("titel", "fr", "Urne", "1", Refusal.no_source),
+    ("title", "fr", "Urne", "2", Refusal.outdated_translation),
   )
 
   var record = kettle()
@@ -67,3 +68,7 @@ expect "{RecordError { field: "titel", reason: :no_source }}"
 expect "{RecordError { field: "title", reason: :translated_revision }}"
   == `the field "title" has translations of an unknown text with that revision: `
     + "use another revision, or remove those translations first"
+
+expect "{RecordError { field: "title", reason: :outdated_translation }}"
+  == `the field "title" has a current translation in that language, `
+    + "which an outdated one can't replace"

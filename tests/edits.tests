@@ -62,10 +62,10 @@ fn Model.refusal(self, change: Edit) -> Refusal? {
     :translate(_, _, :empty, _) => :empty_text
     :translate(_, _, _, :empty) | :blank(_, _, :empty) => :empty_revision
     :translate(_, :en, _, _) | :blank(_, :en, _) => :source_language
-    :translate(name, _, _, _) | :blank(name, _, _) => if @source(name) is none {
-      :no_source
-    } else {
-      none
+    :translate(name, tongue, _, stamp) | :blank(name, tongue, stamp) => {
+      (_, revision) = @source(name) else return :no_source
+      is_current = @translation(name, tongue)?.1 == revision
+      if is_current and stamp != revision { :outdated_translation } else { none }
     }
     :remove(_, _) => none
   }

@@ -66,8 +66,17 @@ test "a translation that arrives ahead of its source is only shown if it's store
 
 test "a late translation of an earlier revision isn't shown as the warning" {
   var record = listing([("warning", "fr", "2")])
-  record.set_translation("warning", Language("fr"), "Ancien", made_from: "1")
-  expect resolved_for(record, "fr", each(Policy.all)).values["warning"] == "warning in en"
+  (french, policy) = (Language("fr"), each(Policy.all))
+  expect record.set_translation("warning", french, "Ancien", made_from: "1") fails RecordError {
+    field: "warning",
+    reason: :outdated_translation,
+  }
+
+  expect resolved_for(record, "fr", policy).values["warning"] == "warning in fr"
+
+  _ = record.remove_translation("warning", french)
+  record.set_translation("warning", french, "Ancien", made_from: "1")
+  expect resolved_for(record, "fr", policy).values["warning"] == "warning in en"
 }
 
 test "a blank doesn't hide a warning that has changed since" {

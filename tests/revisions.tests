@@ -91,11 +91,22 @@ test "a translation that isn't current can't replace one that is" {
   record.set_source("warning", "Gets hot.", revision: "1")
   record.set_source("warning", "Do not immerse.", revision: "2")
   record.set_translation("warning", french, "Ne pas immerger.", made_from: "2")
-  expect record.set_translation("warning", french, "Devient chaud.", made_from: "1") fails _
+  refusal = RecordError { field: "warning", reason: :outdated_translation }
+  expect record.set_translation("warning", french, "Devient chaud.", made_from: "1") fails refusal
+  expect record.set_blank("warning", french, made_from: "1") fails refusal
+  expect record.set_translation("warning", french, "Brouillon", made_from: "3") fails refusal
+  expect record.set_translation("warning", french, "", made_from: "1") fails RecordError {
+    field: "warning",
+    reason: :empty_text,
+  }
 
   page = page_for(record, "fr")
   expect shown(page, "warning") == "fr: Ne pas immerger."
   expect page.work.is_empty()
+
+  record.set_translation("warning", french, "Ne jamais immerger.", made_from: "2")
+  record.set_translation("warning", german, "Wird heiß.", made_from: "1")
+  expect shown(page_for(record, "de fr"), "warning") == "fr: Ne jamais immerger."
 }
 
 fn blanked_offer() -> Record {
@@ -108,6 +119,19 @@ fn blanked_offer() -> Record {
 
 test "a late translation can't replace a current blank" {
   var record = blanked_offer()
-  expect record.set_translation("offer", french, "Gratuit", made_from: "1") fails _
+  expect record.set_translation("offer", french, "Gratuit", made_from: "1") fails RecordError {
+    field: "offer",
+    reason: :outdated_translation,
+  }
+
   expect shown(page_for(record, "fr"), "offer") == "fr: "
+}
+
+test "a late translation replaces one that's outdated too" {
+  var record = blanked_offer()
+  record.set_source("offer", "Free in Britain", revision: "3")
+  record.set_translation("offer", french, "Gratuit", made_from: "1")
+  page = page_for(record, "fr", :allow_outdated)
+  expect shown(page, "offer") == "fr: Gratuit"
+  expect page.outdated.keys() == ["offer"]
 }
