@@ -78,3 +78,14 @@ fn refusal_of(source: Str) -> Text? {
 
 expect refusal_of(with_translations(`"en":{"text":"Very hot","made_from":"2"}`))
   == "can't have a translation into the language of its source"
+
+test "JSON has to give each field its source text and its revision" {
+  source = each(
+    `{"language":"en","fields":{"warning":{"text":"Do not immerse.",`
+      + `"translations":{"fr":{"text":"Sans danger.","made_from":"1"}}}}}`,
+    `{"language":"en","fields":{"warning":{"revision":"2"}}}`,
+  )
+
+  expect json.decode<Record>(source) fails json.Error { .. }
+  expect json.decode_strict<Record>(source) fails json.Error { .. }
+}
