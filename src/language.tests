@@ -72,3 +72,14 @@ test "any text is read or refused" (text: Text) {
 
   expect language.tag.lower_ascii() == text.lower_ascii().replace("_", "-")
 }
+
+fn error_for(tag: Str) -> Text? {
+  _ = Language(tag) catch e { return "{e}" }
+  none
+}
+
+test "a bad tag that isn't too long is quoted, with what a tag looks like" {
+  expect error_for("fr, de") == `"fr, de" isn't a language tag, such as fr or pt-BR`
+  tag = "*".repeat(each(0, 1, 254, 255))
+  expect error_for(tag) == "\"{tag}\" isn't a language tag, such as fr or pt-BR"
+}
