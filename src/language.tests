@@ -83,3 +83,8 @@ test "a bad tag that isn't too long is quoted, with what a tag looks like" {
   tag = "*".repeat(each(0, 1, 254, 255))
   expect error_for(tag) == "\"{tag}\" isn't a language tag, such as fr or pt-BR"
 }
+
+test "a bad tag isn't called too long for the bytes that its characters take" {
+  tag = "é".repeat(128)
+  expect error_for(tag) == "\"{tag}\" isn't a language tag, such as fr or pt-BR"
+}
