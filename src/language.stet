@@ -21,7 +21,7 @@ pub data InvalidLanguage { tag: Text }
 
 pub InvalidLanguage is Shown {
   fn text(self) -> Text {
-    if @tag.size > max_tag_size {
+    if @tag.char_count() > max_tag_size {
       return "a language tag can't be over {max_tag_size} characters"
     }
 
