@@ -1,11 +1,7 @@
 # Notes
 
 ## Open questions
-- **Should a blank hold when its language is passed over?** A blank that's outdated, or whose linked field is missing, is passed over like any translation. So an offer that was blanked for French readers comes back in English once its source is edited. Keeping the blank could hide new text, or split a group.
-- **Should tags imply a region or a script?** Nothing is guessed without fallbacks. So a reader of `[en, fr]` gets French when the source is en-US, zh-TW leads to zh and not to zh-Hant, and zh-Hans doesn't lead to zh. The alternative is a built-in table of likely regions and scripts.
-- **May a record keep its earlier source texts?** Rule 2 needs them, to tell a text that has come back from a new one under an old revision. So a record and its JSON grow by one text for each revision, and withdrawn wording stays in them, though never in a result.
-- **May a critical field be deliberately blank?** The spec says that a blank stops the fallback, and makes no exception. So a blank warning is shown as blank, but only while it was made from the current text.
-- **Whose work is the "list of translation work"?** It's taken to be what this reader lacked, and not the backlog of every language.
+None.
 
 ## Rules that must always hold
 1. Fields that I linked always come from one language.
@@ -18,6 +14,13 @@
 8. A reader's chain keeps their languages in the order that they gave, whatever the fallbacks.
 9. Changing a source text never makes a stored translation current, unless the record knows that it was made from that very text.
 10. A translation that's up to date is never replaced by one that isn't.
+
+## Decided by the owner
+- A blank that's outdated, or whose group is incomplete, is passed over like any translation. So an offer that was blanked for French readers comes back in English once its source is edited.
+- A tag implies no region or script. Without fallbacks, a reader of `[en, fr]` gets French when the source is en-US, zh-TW leads to zh and not to zh-Hant, and zh-Hans doesn't lead to zh.
+- A record keeps its earlier source texts. So it and its JSON grow by one text for each revision, and withdrawn wording stays in them, though never in a result.
+- A critical field may be blank while that blank is current.
+- The work that `resolve` lists is what this reader lacked, and not the backlog of every language.
 
 ## Other rules
 - A translation of "" is refused, since it could mean either missing or blank. Text that's only spaces is kept as it is.
