@@ -131,9 +131,9 @@ For every list of preferences and all fallbacks (src/reader.stet and proved.stet
 - A chain's proofs take parents from `Language.parent`. It's proved to cut the tag short at a hyphen. Which tags have a parent, which hyphen, and that a script is never dropped, are only tested.
 - All of them assume that memory doesn't run out.
 
-A record that's read from JSON is checked at run time. It's refused if it has an empty revision, a translation into its source language, one that isn't clearly a text or a blank, or two texts for one revision.
+A record that's read from JSON is checked at run time. It's refused if it has a field without its `text` or `revision`, an empty revision, a translation into its source language, one that isn't clearly a text or a blank, or two texts for one revision.
 
 ## What's only tested
-Reading tags, which policy is the default, the order among the fallbacks that follow one preference, whether a missing translation is listed when another form of its language could stand in, that no work is listed twice, an item's `is_critical`, the order of fields and of work, which reason a refusal gives, the words of each error, and reading and writing JSON.
+Reading tags and what their errors say, which policy is the default, the order among the fallbacks that follow one preference, whether a missing translation is listed when another form of its language could stand in, that no work is listed twice, an item's `is_critical`, the order of fields and of work, which reason a refusal gives, and reading and writing JSON.
 
 Two plain models check generated cases: tests/model.tests has chains and `resolve`, with fallbacks and tags of up to three subtags, and tests/edits.tests has sequences of edits.
