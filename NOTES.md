@@ -14,10 +14,13 @@ None.
 8. A reader's chain keeps their languages in the order that they gave, whatever the fallbacks.
 9. Changing a source text never makes a stored translation current, unless the record knows that it was made from that very text.
 10. A translation that's up to date is never replaced by one that isn't.
+11. A matched reader is never shown a translation in a language that I don't publish, or that they refused.
+12. Every published language among a matched reader's preferences is in their chain, once, in their order, whatever the fallbacks.
+13. Any header at all gives a reader.
 
 ## Decided by the owner
 - A blank that's outdated, or whose group is incomplete, is passed over like any translation. So an offer that was blanked for French readers comes back in English once its source is edited.
-- A tag implies no region or script. Without fallbacks, a reader of `[en, fr]` gets French when the source is en-US, zh-TW leads to zh and not to zh-Hant, and zh-Hans doesn't lead to zh.
+- Unless a reader is matched, a tag implies no region or script. Without fallbacks, a reader of `[en, fr]` gets French when the source is en-US, zh-TW leads to zh and not to zh-Hant, and zh-Hans doesn't lead to zh.
 - A record keeps its earlier source texts. So it and its JSON grow by one text for each revision, and withdrawn wording stays in them, though never in a result.
 - A critical field may be blank while that blank is current.
 - The work that `resolve` lists is what this reader lacked, and not the backlog of every language.
@@ -32,3 +35,6 @@ None.
 - Linked fields need the very same tag, so a group isn't split between fr-CA and fr.
 - A critical field doesn't make the rest of its group critical.
 - Only a tag's shape is checked. Old and new codes for one language, such as iw and he, are different unless a fallback joins them.
+- For kinship, a tag's script is its first subtag of four characters that begins with a letter, after the language and before any extension. So zh-yue-Hant names one, and de-1996 and en-u-ca-thai don't.
+- A refusal goes by spelling, and not by kinship: `zh-TW;q=0` doesn't refuse zh-Hant, and `zh-TW,zh;q=0` does.
+- A language with an empty list of fallbacks is no anchor, but it still counts among the kin that directly follow one, and can itself join a chain as kin or by `*`.
