@@ -60,6 +60,24 @@ proof fn joins_to_prefix(subtags: [[u8]], count: Int) {
   if count < subtags.size - 1 { joins_to_prefix(subtags[..subtags.size - 1], count) }
 }
 
+// What kin have in common: two languages are kin if their families are equal.
+internal data Family {
+  // The bare language, such as "fr" for fr-FR. A private tag has no other kin, so it's kept whole.
+  bare: Text,
+  script: Text?,
+}
+
+internal fn Language.family(self) -> Family {
+  subtags = @tag.split('-').list()
+  bare = subtags[0]
+  if bare == "x" { return Family { bare: @tag, script: none } }
+  if subtags.first_where(is_script) is some(script) { return Family { bare, script } }
+  if bare != "zh" { return Family { bare, script: none } }
+
+  // Chinese is the only language whose script is guessed.
+  Family { bare, script: if subtags.get(1) is some("TW" | "HK" | "MO") { "Hant" } else { "Hans" } }
+}
+
 // In the standard spelling, only a script has four characters and begins with a capital.
 fn is_script(subtag: Str) -> Bool { subtag.size == 4 and subtag[0] is 'A'..='Z' }
 

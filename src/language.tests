@@ -44,6 +44,32 @@ test "a parent is never in another script" {
   expect parent_of("sr-latn") is none
 }
 
+fn are_kin(a: Str, b: Str) -> Bool { Language(a).family() == Language(b).family() }
+
+test "kin have the same first subtag, and the same script or none" {
+  expect are_kin("fr-FR", each("fr", "fr-FR", "fr-BE", "fr-1990", "fr-u-nu-latn", "fr-x-test"))
+  expect not are_kin("fr-FR", each("de-FR", "frr", "fr-Latn"))
+  expect are_kin("sr-Latn", "sr-latn-RS")
+  expect not are_kin("sr-Latn", each("sr", "sr-RS", "sr-Cyrl", "hr-Latn"))
+}
+
+test "Chinese that names no script gets one from its second subtag" {
+  for tag in ["zh-TW", "zh-HK", "zh-MO", "zh-TW-x-test", "zh-Hant-CN", "zh-yue-Hant"] {
+    expect are_kin(tag, "zh-Hant") and not are_kin(tag, "zh-Hans")
+  }
+
+  for tag in ["zh", "zh-CN", "zh-SG", "zh-Hans-HK", "zh-TW-Hans", "zh-yue-HK", "zh-x-hant"] {
+    expect are_kin(tag, "zh-Hans") and not are_kin(tag, "zh-Hant")
+  }
+
+  expect not are_kin("yue-HK", "yue-Hant")
+}
+
+test "a private tag is kin only to itself" {
+  expect are_kin("x-pseudo", "X-Pseudo")
+  expect not are_kin("x-pseudo", each("x-test", "x-pseudo-long"))
+}
+
 table Piece | spelling: Str {
   private   | "X"
   extension | "u"
