@@ -1,6 +1,7 @@
 // A reader's preferences, expanded into the chain of languages to try.
 
 import ./language { Language }
+import ./matching { matched_chain }
 
 // What to try after a language, best first. An entry takes the place of the language's parent, so
 // an empty one means that nothing is tried for it, and that it needs its own translations.
@@ -91,6 +92,21 @@ pub fn Reader.new(preferences: [Language], fallbacks: Fallbacks = Map()) -> Read
     chain.push(language)
   }
 
+  with_chain(chain, fallbacks)
+}
+
+// Makes a reader whose chain has only published languages: those that the preferences lead to, and
+// their kin. Both lists go best first, and `published` includes the source languages.
+pub fn Reader.match_preferences(
+  preferences: [Language],
+  published: [Language],
+  fallbacks: Fallbacks = Map(),
+) -> Reader {
+  chain = matched_chain(preferences, Set.of(published), fallbacks, accepts_any: false)
+  with_chain(chain, fallbacks)
+}
+
+fn with_chain(take chain: List<Language>, fallbacks: Fallbacks) -> Reader {
   places = Set.of(chain)
   parent_at = chain.map(language => places.position(try language.parent()))
   standalone = Set.of(chain.filter(language => fallbacks.get(language)?.size == 0))

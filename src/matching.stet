@@ -1,0 +1,66 @@
+// Matches what a reader asked for to the languages that are published.
+
+import ./language { Family, Language }
+import ./reader { Fallbacks, Reader }
+
+// Returns a matched reader's chain, which has only languages that are `offered`. With
+// `accepts_any`, those that the preferences don't lead to go last.
+pub fn matched_chain(
+  preferences: [Language],
+  offered: Set<Language>,
+  fallbacks: Fallbacks,
+  accepts_any: Bool,
+) -> List<Language> {
+  plain = Reader(preferences, with_traditional_chinese(fallbacks))
+  kin_after = place_kin(plain, offered)
+
+  var chain = Set<Language>()
+  for at, language in plain.chain {
+    if offered.has(language) { chain.add(language) }
+    if kin_after.get(at) is some(kin) { chain.extend(kin) }
+  }
+
+  if accepts_any { chain.add_all(offered) }
+  chain.into_list()
+}
+
+// These regions' parent is zh, whose kin are in the other script.
+fn with_traditional_chinese(take fallbacks: Fallbacks) -> Fallbacks {
+  for region in traditional_regions {
+    if not fallbacks.has(region) { fallbacks[region] = [traditional_chinese] }
+  }
+
+  fallbacks
+}
+
+const traditional_chinese = Language("zh-Hant")
+const traditional_regions = [Language("zh-TW"), Language("zh-HK"), Language("zh-MO")]
+
+// Lists the offered languages that a plain chain lacks, by the place in it that they go after.
+fn place_kin(plain: Reader, offered: Set<Language>) -> Map<Int, List<Language>> {
+  families = plain.chain.map(language => language.family())
+  var kin_after = Map<Int, List<Language>>()
+  for language in offered {
+    if plain.chain.has(language) { continue }
+    place = place_of(language.family(), plain, families) else continue
+    kin_after.get_or_insert(place, []).push(language)
+  }
+
+  kin_after
+}
+
+// Finds a family's anchor in a plain chain, and returns the last place in the run of kin that it
+// begins. `families` has the family of each language in that chain.
+fn place_of(family: Family, plain: Reader, families: [Family]) -> Int? {
+  require families.size == plain.chain.size
+
+  var anchor: Int? = none
+  for at, language in plain.chain {
+    if families[at] != family or plain.standalone.has(language) { continue }
+    if anchor is none or language.tag == family.bare { anchor = at }
+  }
+
+  var place = try anchor
+  while place + 1 < families.size and families[place + 1] == family { place += 1 }
+  place
+}
