@@ -1,5 +1,6 @@
 // A reader's preferences, expanded into the chain of languages to try.
 
+import ./header { Header }
 import ./language { Language }
 import ./matching { matched_chain }
 
@@ -103,6 +104,19 @@ pub fn Reader.match_preferences(
   fallbacks: Fallbacks = Map(),
 ) -> Reader {
   chain = matched_chain(preferences, Set.of(published), fallbacks, accepts_any: false)
+  with_chain(chain, fallbacks)
+}
+
+// The same, from the value of an Accept-Language header. The chain leaves out the languages that
+// the header refuses, and a "*" lets in all the others.
+pub fn Reader.match_header(
+  accept_language: Str,
+  published: [Language],
+  fallbacks: Fallbacks = Map(),
+) -> Reader {
+  header = Header(accept_language)
+  offered = Set.of(published.filter(language => not header.refuses(language)))
+  chain = matched_chain(header.preferences(), offered, fallbacks, header.accepts_any())
   with_chain(chain, fallbacks)
 }
 

@@ -42,3 +42,65 @@ test "a language with no fallbacks is no anchor, but is still kin" {
   expect for_list("es-AR", [("es-MX", "")]) == "es-ES es-MX"
   expect for_list("es-MX", [("es-MX", "")]) == "es-MX"
 }
+
+fn for_header(header: Str, rules: [(Str, Str)] = [], published: Str = usual) -> Text {
+  chain_of(Reader.match_header(header, languages(published), fallbacks_of(rules)))
+}
+
+test "an ordinary header is matched" {
+  expect for_header("en-GB,en;q=0.9,de-DE;q=0.8") == "en-US de-DE"
+  expect for_header("fr-CA,fr;q=0.9,en-US;q=0.8") == "fr-FR en-US"
+  expect for_header("es-AR") == "es-ES es-MX"
+  expect for_header("es-MX") == "es-MX es-ES"
+  expect for_header("ko") == ""
+}
+
+test "weights give the order, and bad items are skipped" {
+  expect for_header("de;q=0.5, PT_br ; Q=0.8,,fr;q=0.500,de") == "pt-BR de-DE fr-FR"
+  expect for_header("fr;q=1.5,es;q=0.1234,pt;q=,zh;level=1,en US,de;q=1.0,fr;q=0.1")
+    == "de-DE fr-FR"
+  expect for_header(each("", ";;;")) == ""
+}
+
+test "kin go after their anchor, and the kin that directly follow it" {
+  expect for_header("de-CH,fr") == "de-DE fr-FR"
+  expect for_header("de-CH,fr,de") == "fr-FR de-DE"
+  expect for_header("es,es-MX;q=0.9") == "es-MX es-ES"
+  expect for_header("es-AR,fr,es-ES") == "es-MX fr-FR es-ES"
+}
+
+test "kin are in the same script" {
+  expect for_header("zh-TW") == "zh-Hant"
+  expect for_header("zh-CN") == "zh-Hans"
+  expect for_header("zh-TW,zh;q=0.9,en;q=0.8") == "zh-Hant zh-Hans en-US"
+
+  published = "zh-CN zh-TW sr-Latn x-pseudo"
+  expect for_header("zh-HK", [], published) == "zh-TW"
+  expect for_header("zh-Hans-HK", [], published) == "zh-CN"
+  expect for_header("sr-Latn-RS", [], published) == "sr-Latn"
+  expect for_header("sr,sr-Cyrl,x-test", [], published) == ""
+}
+
+test "a bare language in another script is no anchor" {
+  expect for_header("zh-HK,en,zh", published: "zh-CN en zh-TW") == "zh-TW en zh-CN"
+}
+
+test "refused languages are dropped, and * lets in the rest" {
+  expect for_header("fr-CA,fr;q=0,de;q=0.5") == "de-DE"
+  expect for_header("es,es-ES;q=0") == "es-MX"
+  expect for_header("es;q=0,es-MX") == "es-MX"
+  expect for_header("*,de;q=0.5,en;q=0,es;q=0,zh;q=0") == "de-DE fr-FR pt-BR"
+  expect for_header("fr,*;q=0") == "fr-FR"
+}
+
+test "a header's languages follow the fallbacks" {
+  expect for_header("es-AR", [("es-AR", "es-MX")]) == "es-MX es-ES"
+  expect for_header("ca", [("ca", "es")]) == "es-ES es-MX"
+  expect for_header("ca,es;q=0", [("ca", "es")]) == ""
+  expect for_header("pt-PT,en", [("pt-PT", "")]) == "en-US"
+  expect for_header("pt-PT,pt,en", [("pt-PT", "")]) == "pt-BR en-US"
+}
+
+test "what a refused language led to stays" {
+  expect for_header("ca,es;q=0", [("ca", "es-ES"), ("es-ES", "fr")]) == "fr-FR"
+}
