@@ -91,7 +91,9 @@ pub fn resolve(
 
   // All the work is real, and nothing that this reader lacked is left out.
   claim if succeeds {
-    every item in result.work { rules.is_needed(record, item) }
+    every item in result.work {
+      rules.is_needed(record, item) and reader.chain.has(item.language)
+    }
   }
 
   claim if succeeds {

@@ -2,6 +2,7 @@
 // is only here for its proofs, and the package's users can't import it.
 
 import ./multilingual { Fallbacks, Language, Policy, Reader, Record, Schema, resolve }
+import ./src/header { Header }
 
 pub fn linked_fields_share_a_language(
   record: Record,
@@ -157,6 +158,32 @@ pub fn readers_order_is_kept(
         }
       }
     }
+  )
+}
+
+// Whatever a matched reader is shown is the source text, or is in a published language that they
+// didn't refuse. Their work is only in such languages too.
+pub fn unpublished_and_refused_stay_unseen(
+  record: Record,
+  schema: Schema,
+  accept_language: Str,
+  published: [Language],
+  fallbacks: Fallbacks,
+  policy: Policy,
+) -> ProofOnly<Bool> {
+  claim if succeeds { result }
+
+  header = Header(accept_language)
+  reader = Reader.match_header(accept_language, published, fallbacks)
+  page = resolve(record, schema, reader, policy)
+  proof_only(
+    (every name, shown in page.languages {
+      (shown == record.language and page.values[name] == record.fields[name].text)
+        or (published.has(shown) and not header.refuses(shown) and header.weights.get(shown) != 0)
+    })
+      and every item in page.work {
+        published.has(item.language) and not header.refuses(item.language)
+      }
   )
 }
 

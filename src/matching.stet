@@ -1,7 +1,7 @@
 // Matches what a reader asked for to the languages that are published.
 
 import ./language { Family, Language }
-import ./reader { Fallbacks, Reader }
+import ./reader { Fallbacks, Reader, keeps_order }
 
 // Returns a matched reader's chain, which has only languages that are `offered`. With
 // `accepts_any`, those that the preferences don't lead to go last.
@@ -11,11 +11,23 @@ pub fn matched_chain(
   fallbacks: Fallbacks,
   accepts_any: Bool,
 ) -> List<Language> {
+  claim result.all_distinct(language => language)
+  claim every language in result { offered.has(language) }
+  claim every language in offered {
+    if accepts_any or preferences.has(language) { result.has(language) }
+  }
+
+  claim keeps_order(result, preferences)
+
   plain = Reader(preferences, with_traditional_chinese(fallbacks))
   kin_after = place_kin(plain, offered)
 
   var chain = Set<Language>()
   for at, language in plain.chain {
+    invariant every each in chain { offered.has(each) }
+    invariant every i, each in plain.chain { chain.has(each) == (i < at and offered.has(each)) }
+    invariant keeps_order(chain.keys(), preferences)
+
     if offered.has(language) { chain.add(language) }
     if kin_after.get(at) is some(kin) { chain.extend(kin) }
   }
@@ -38,6 +50,10 @@ const traditional_regions = [Language("zh-TW"), Language("zh-HK"), Language("zh-
 
 // Lists the offered languages that a plain chain lacks, by the place in it that they go after.
 fn place_kin(plain: Reader, offered: Set<Language>) -> Map<Int, List<Language>> {
+  claim every _, kin in result {
+    every language in kin { offered.has(language) and not plain.chain.has(language) }
+  }
+
   families = plain.chain.map(language => language.family())
   var kin_after = Map<Int, List<Language>>()
   for language in offered {

@@ -103,6 +103,13 @@ pub fn Reader.match_preferences(
   published: [Language],
   fallbacks: Fallbacks = Map(),
 ) -> Reader {
+  claim never panics
+  claim terminates
+  claim result.chain.all_distinct(language => language)
+  claim every language in result.chain { published.has(language) }
+  claim every language in preferences { result.chain.has(language) == published.has(language) }
+  claim keeps_order(result.chain, preferences)
+
   chain = matched_chain(preferences, Set.of(published), fallbacks, accepts_any: false)
   with_chain(chain, fallbacks)
 }
@@ -114,6 +121,19 @@ pub fn Reader.match_header(
   published: [Language],
   fallbacks: Fallbacks = Map(),
 ) -> Reader {
+  claim never panics
+  claim terminates
+  claim result.chain.all_distinct(language => language)
+  claim every language in result.chain {
+    published.has(language) and not Header(accept_language).refuses(language)
+  }
+
+  claim every language in Header(accept_language).preferences() {
+    result.chain.has(language) == published.has(language)
+  }
+
+  claim keeps_order(result.chain, Header(accept_language).preferences())
+
   header = Header(accept_language)
   offered = Set.of(published.filter(language => not header.refuses(language)))
   chain = matched_chain(header.preferences(), offered, fallbacks, header.accepts_any())
@@ -121,6 +141,8 @@ pub fn Reader.match_header(
 }
 
 fn with_chain(take chain: List<Language>, fallbacks: Fallbacks) -> Reader {
+  proved require chain.all_distinct(language => language)
+
   places = Set.of(chain)
   parent_at = chain.map(language => places.position(try language.parent()))
   standalone = Set.of(chain.filter(language => fallbacks.get(language)?.size == 0))
@@ -169,7 +191,7 @@ pub spec fn is_ahead(languages: [Language], a: Language, b: Language) -> Bool {
   languages.find(a) is some(i) and languages.find(b) is some(j) and i < j
 }
 
-spec fn keeps_order(chain: [Language], preferences: [Language]) -> Bool {
+pub spec fn keeps_order(chain: [Language], preferences: [Language]) -> Bool {
   every j, later in chain {
     every i in 0..j {
       if preferences.has(chain[i]) and preferences.has(later) {

@@ -19,7 +19,7 @@ pub fn list_work(
   chosen: [Language],
 ) -> List<Work> {
   require chosen.size == groups.size
-  claim every item in result { is_needed(record, item) }
+  claim every item in result { is_needed(record, item) and reader.chain.has(item.language) }
   claim every at, group in groups {
     every field in group { lists_work(result, record, field.name, reader, chosen[at]) }
   }
@@ -41,7 +41,10 @@ fn add_work(
   chosen: Language,
 ) {
   claim work.size >= old work.size and work[..old work.size] == old work
-  claim every item in work[old work.size..] { is_needed(record, item) }
+  claim every item in work[old work.size..] {
+    is_needed(record, item) and reader.chain.has(item.language)
+  }
+
   claim every field in group { lists_work(work, record, field.name, reader, chosen) }
 
   tried = if reader.chain.find(chosen) is some(at) { at + 1 } else { reader.chain.size }
