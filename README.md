@@ -54,21 +54,72 @@ The title is German because French lacks its subtitle, the offer is blank in Fre
 | `Language(tag)` | Reads a tag such as `pt-BR` or `pt_br`, of up to 255 characters, or fails with `InvalidLanguage`. |
 | `Schema(groups)` | Lists every field that a record may have, or fails with `RepeatedField`. |
 | `Reader(preferences, fallbacks)` | Works out the reader's `chain` of languages. `fallbacks` is optional. |
+| `Reader.match_header(accept_language, published, fallbacks)` | Makes a reader whose `chain` has only published languages, from any Accept-Language value. `fallbacks` is optional. |
+| `Reader.match_preferences(preferences, published, fallbacks)` | The same, from a list of languages. |
 | `Record(language)` | Starts a record whose source text is in that language. |
 | `record.set_source`, `set_translation`, `set_blank` | Add or replace a text, or fail with `RecordError`. |
 | `record.translation`, `remove_translation` | Get or remove a field's translation in one language. |
 | `resolve(record, schema, reader, policy)` | Returns `values`, their `languages`, the set of fields shown `outdated`, and `work`. It fails with `UnknownField` if the record has a field that the schema doesn't list. `policy` is optional. |
 
 ## Fallback chains
-Each language that the reader asks for is followed by its parents, so `[fr-CA, de]` tries fr-CA, fr and de. If none will do, the reader gets the source text. A script that a tag names is never dropped, so zh-Hant doesn't lead to zh, though zh-TW does.
+With `Reader(preferences)`, each language that the reader asks for is followed by its parents, so `[fr-CA, de]` tries fr-CA, fr and de. If none will do, the reader gets the source text. A script that a tag names is never dropped, so zh-Hant doesn't lead to zh, though zh-TW does.
 
-Nothing else is guessed: en doesn't lead to en-US, nor pt to pt-BR. **If your source or translations have regional tags, give fallbacks that lead to them.** An entry replaces its language's parent.
+Nothing else is guessed: en doesn't lead to en-US, nor pt to pt-BR. **If your source or translations have regional tags, use a matched reader (below), or give fallbacks that lead to them.** An entry replaces its language's parent.
 ```stet
 var fallbacks = Fallbacks()
 fallbacks[Language("pt")] = [Language("pt-BR")]
 fallbacks[Language("zh-TW")] = [Language("zh-Hant")]
 reader = Reader([Language("pt-PT"), Language("zh-TW")], fallbacks)  // pt-PT, pt, pt-BR, zh-TW, zh-Hant
 ```
+
+## Matching a browser's languages
+A *matched* reader is made from an Accept-Language header's value, or a list of preferences, and the languages that you publish. List those best first, and include your source languages. Repeats are ignored.
+```stet
+import local/multilingual { Field, Language, Reader, Record, Schema, resolve }
+
+fn main() {
+  schema = Schema([[Field { name: "title" }], [Field { name: "offer" }]])
+
+  var kettle = Record(Language("en-US"))
+  kettle.set_source("title", "Kettle", revision: "1")
+  kettle.set_source("offer", "Free delivery", revision: "1")
+  kettle.set_translation("title", Language("fr-FR"), "Bouilloire", made_from: "1")
+  kettle.set_translation("offer", Language("fr-BE"), "Livraison gratuite", made_from: "1")
+  kettle.set_translation("offer", Language("zh-Hant"), "免運費", made_from: "1")
+
+  // fr-BE is still being prepared.
+  published = [Language("en-US"), Language("fr-FR"), Language("zh-Hans"), Language("zh-Hant")]
+  reader = Reader.match_header("fr-BE,zh-TW;q=0.8,en;q=0.5", published)
+  Console.print("chain: {reader.chain}")
+
+  page = resolve(kettle, schema, reader)
+  for name, text in page.values { Console.print("{name} ({page.languages[name]}): \"{text}\"") }
+  for item in page.work {
+    Console.print("to do: {item.field} is {item.need} in {item.language}")
+  }
+}
+```
+```text
+chain: [fr-FR, zh-Hant, en-US]
+title (fr-FR): "Bouilloire"
+offer (zh-Hant): "免運費"
+to do: offer is missing in fr-FR
+```
+The Belgian offer stays unseen until fr-BE is published. This program is demo/browser.stet.
+
+**The header.** Commas separate its items. Each is a tag or `*`, optionally followed by `;q=WEIGHT` or `;Q=WEIGHT`, and spaces and tabs around items and semicolons are ignored. A weight is 0 or 1, optionally with a point and up to three digits, and is at most 1, which is the default. An item that doesn't fit is skipped. Of the rest, only the first for each tag, or for `*`, counts.
+- The *preferences* are the tags with a weight above 0, heaviest first, with ties in the header's order.
+- A language is *refused* if the header's longest tag that equals it, or begins it in whole subtags, has weight 0. So `es;q=0,es-MX` refuses es-ES and not es-MX. `*;q=0` refuses nothing.
+
+**Kin.** Two tags are *kin* if they have the same first subtag, and the same script or none. Chinese (zh) that names no script counts as Hant if its second subtag is TW, HK or MO, and otherwise as Hans. No other script is guessed, so sr isn't kin to sr-Latn. A private tag, such as x-pseudo, is kin only to itself.
+
+**The chain.**
+1. It starts as the chain of `Reader(preferences, fallbacks)`, except that zh-TW, zh-HK and zh-MO each lead to zh-Hant in place of zh, unless you gave that tag an entry.
+2. Each published language that isn't in that chain looks there for an *anchor*: its bare language (fr for fr-FR) if that's there and is kin, and otherwise its first kin. A language that you gave an empty list of fallbacks is no anchor. If it finds one, it goes after the anchor and any kin that directly follow it. Several at one place go in your order.
+3. If `*` has a weight above 0, the remaining published languages go last, in your order.
+4. Every language that's unpublished or refused is dropped. What they led to stays.
+
+The chain may be empty. The source text is still the last resort, even if its language is refused or unpublished. A matched reader resolves like any other, under every policy, so linked fields need the very same tag, and a blank stops the fallback to kin too.
 
 ## Outdated translations
 A translation, blank or not, is outdated if its `made_from` differs from its field's `revision`. A revision is any text that isn't empty, such as a counter or a hash of the source text. A record keeps the source text of each revision that a field has had, and `set_source` refuses to give one of them a different text. Going back to an earlier text with its own revision is fine, and makes its translations current again.
@@ -86,7 +137,9 @@ A current translation, blank or not, is only replaced by another of the present 
 ## Translation work
 `work` has each translation that's `:missing` or `:outdated` in the language that was chosen for a field, or in one that the reader would have preferred. An item has its `field`, `language`, `need`, `is_critical` and the `revision` to translate, and critical ones come first. A missing fr-CA is left out if fr was tried too, and a missing en if the reader was shown en-US. But it's listed if part of the group is already in that language, or if you gave the language an empty list of fallbacks.
 
-Readers can ask for any language, so keep only the items for those that you publish in, and for their parents: a field that has neither pt-BR nor pt is listed under pt. For a record's whole backlog, resolve it once for each language that you publish in, and give that language an empty list of fallbacks, so that the work is listed under its own tag.
+A matched reader's work follows these rules on their final chain. So it names only published languages, and a parent that was dropped doesn't count as tried.
+
+Other readers can ask for any language, so keep only the items for those that you publish in, and for their parents: a field that has neither pt-BR nor pt is listed under pt. For a record's whole backlog, resolve it with `Reader([language], fallbacks)` for each language that you publish in, and give that language an empty list of fallbacks, so that the work is listed under its own tag.
 
 ## JSON
 After `import json`, `json.encode` writes a `Record` or a result, and `json.decode_strict<Record>(text)` reads a record:
@@ -116,12 +169,18 @@ For every edit of a record (src/record.stet and proved.stet):
 - No edit replaces a current translation, blank or not, with one that isn't.
 - If a critical field's text is different after any sequence of edits, no translation of the revision that it had before is shown, even one that arrives late.
 
-For every list of preferences and all fallbacks (src/reader.stet and proved.stet):
+For `Reader(preferences, fallbacks)`, with any preferences and fallbacks (src/reader.stet and proved.stet):
 - Building the chain ends and never panics, even if fallbacks form a cycle.
 - No tag is over 255 characters, or leads to more than that many parents.
 - The chain has every preference in the reader's order, and no language twice.
 - The rest of it is exactly the fallbacks that those lead to. Each comes after a language that leads to it, and before the reader's next preference.
 - A group that's up to date in a language that the reader asked for is never shown in one that they put later.
+
+For a matched reader, with any header or list, published languages and fallbacks (src/reader.stet, src/header.stet and proved.stet):
+- Making one always ends, never panics and can't fail.
+- Their chain has only published languages that they didn't refuse. So they're never shown a translation in any other, and no work is listed in one.
+- Every published language among their preferences is in their chain, in their order, and no language is there twice.
+- Given the weights that were read from a header, its preferences, their order and its refusals are exactly as described above.
 
 `Schema` keeps the groups that it's given, and refuses them only if they repeat a name.
 
@@ -129,6 +188,7 @@ For every list of preferences and all fallbacks (src/reader.stet and proved.stet
 - `made_from` is taken on trust. Nothing can tell that a translator worked from some other text.
 - A record only knows the revisions that it has source text for, and those that its stored translations name. A new text can take any other, such as a draft's, or an old one if you build the record afresh or read it from JSON without `earlier`. A translation of the draft or the old text that's stored after that passes as current.
 - A chain's proofs take parents from `Language.parent`. It's proved to cut the tag short at a hyphen. Which tags have a parent, which hyphen, and that a script is never dropped, are only tested.
+- A matched reader's proofs start from the tags and weights that were read. Reading those from the header's text is only tested. So are which tags are kin, and which languages join the chain besides the preferences, and where: fallbacks, kin and those that `*` lets in.
 - All of them assume that memory doesn't run out.
 
 A record that's read from JSON is checked at run time. It's refused if it has a field without its `text` or `revision`, an empty revision, a translation into its source language, one that isn't clearly a text or a blank, or two texts for one revision.
@@ -136,4 +196,6 @@ A record that's read from JSON is checked at run time. It's refused if it has a 
 ## What's only tested
 Reading tags and what their errors say, which policy is the default, the order among the fallbacks that follow one preference, whether a missing translation is listed when another form of its language could stand in, that no work is listed twice, an item's `is_critical`, the order of fields and of work, which reason a refusal gives, and reading and writing JSON.
 
-Two plain models check generated cases: tests/model.tests has chains and `resolve`, with fallbacks and tags of up to three subtags, and tests/edits.tests has sequences of edits.
+Three plain models check generated cases: tests/model.tests has chains and `resolve`, with fallbacks and tags of up to three subtags, tests/matching_model.tests has headers and matched chains, and tests/edits.tests has sequences of edits.
+
+test/large_headers.stet checks that eight kinds of 64 KB header are each matched to 200 published languages in under a second.
