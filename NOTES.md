@@ -1,7 +1,7 @@
 # Notes
 
 ## Open questions
-None.
+- Should a correction keep a critical field's translations too? The ticket makes no exception, and says that they count as up to date, so for now it does, and rule 2 takes "outdated" in that sense. But a warning whose meaning changes in what's wrongly called a correction then keeps its old translations.
 
 ## Rules that must always hold
 1. Fields that I linked always come from one language.
@@ -13,13 +13,16 @@ None.
 7. An edit changes only what I named, and one that's refused changes nothing.
 8. A reader's chain keeps their languages in the order that they gave, whatever the fallbacks.
 9. Changing a source text never makes a stored translation current, unless the record knows that it was made from that very text.
-10. A translation that's up to date is never replaced by one that isn't.
+10. A translation that's up to date is never replaced by one that isn't, and one of the present revision is only replaced by another of the present revision.
 11. A matched reader is never shown a translation in a language that I don't publish, or that they refused.
 12. Every published language among a matched reader's preferences is in their chain, once, in their order, whatever the fallbacks.
 13. Any header at all gives a reader.
+14. A translation that's up to date, blank or not, stays so through any number of corrections. After an ordinary edit to another revision, only those of that very revision are.
+15. A correction never revives an outdated translation, unless that was made from the very text that the correction gives.
+16. A record that I've never corrected behaves, and is written as JSON, as if there were no corrections.
 
 ## Decided by the owner
-- A blank that's outdated, or whose group is incomplete, is passed over like any translation. So an offer that was blanked for French readers comes back in English once its source is edited.
+- A blank that's outdated, or whose group is incomplete, is passed over like any translation. So an offer that was blanked for French readers comes back in English once its source is edited, unless the edit is a correction.
 - Unless a reader is matched, a tag implies no region or script. Without fallbacks, a reader of `[en, fr]` gets French when the source is en-US, zh-TW leads to zh and not to zh-Hant, and zh-Hans doesn't lead to zh.
 - A record keeps its earlier source texts. So it and its JSON grow by one text for each revision, and withdrawn wording stays in them, though never in a result.
 - A critical field may be blank while that blank is current.
@@ -29,6 +32,8 @@ None.
 - A translation of "" is refused, since it could mean either missing or blank. Text that's only spaces is kept as it is.
 - A translation into the source language is refused, and so is one of a field that has no source text yet.
 - Source text may be empty, and its translations can still be missing. To need none, leave the field out of the record.
+- A correction that goes back to an earlier revision adds only that one to those that count. Any that were once corrected into it stay outdated.
+- A correction that gives an earlier text under a new revision doesn't revive that text's translations.
 - A schema's field that a record doesn't have is left out of the result, even if it's critical, and doesn't hold back its group.
 - The source language is used at its own place in the chain, ahead of languages that the reader likes less.
 - A language keeps the place where it was first named: `[de-CH, fr, de]` tries fr before de.
