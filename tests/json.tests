@@ -89,3 +89,18 @@ test "JSON has to give each field its source text and its revision" {
   expect json.decode<Record>(source) fails json.Error { .. }
   expect json.decode_strict<Record>(source) fails json.Error { .. }
 }
+
+// Programs that read it strictly would refuse any other member.
+test "a record that was never corrected is written with just these members" {
+  var record = Record(Language("en"))
+  record.set_source("title", "Pot", revision: "1")
+  record.set_source("title", "Kettle", revision: "2")
+  record.set_blank("title", Language("fr"), made_from: "2")
+  record.set_source("offer", "Free", revision: "1")
+  written = `{"language":"en","fields":{"title":{"text":"Kettle","revision":"2","translations":{`
+    + `"fr":{"text":"","is_blank":true,"made_from":"2"}},"earlier":{"1":"Pot"}},`
+    + `"offer":{"text":"Free","revision":"1","translations":{},"earlier":{}}}}`
+
+  expect json.encode(record) == written
+  expect json.decode_strict<Record>(written) == record
+}
