@@ -30,6 +30,23 @@ fn Entry.text_at(self, revision: Str) -> read Text? {
   if revision == @revision { @text } else { @earlier.get(revision) }
 }
 
+// Why the field can't take this source text under this revision, or none if it can.
+fn Entry.refusal_of(self, text: Str, revision: Str) -> Refusal? {
+  if @text_at(revision) is some(was) {
+    return if was == text { none } else { :reused_revision }
+  }
+
+  is_translated = @translations.any((_, translation) => translation.made_from == revision)
+  if is_translated { :translated_revision } else { none }
+}
+
+// Moves to another revision, and keeps the present text among the earlier ones.
+fn Entry.revise(edit self, text: Str, take revision: Revision) {
+  _ = @earlier.swap_remove(revision)
+  @earlier[@revision] = replace(edit @text, text)
+  @revision = revision
+}
+
 // `language` is the language of the source text.
 pub type Record { pub readonly language: Language, pub readonly fields: Map<Text, Entry> }
   // Otherwise a field would have two texts in that language.
@@ -136,16 +153,9 @@ pub fn Record.set_source(edit self, field: Str, text: Str, revision: Str) fails 
 
   if revision.is_empty() { fail RecordError { field, reason: :empty_revision } }
   edit entry = @fields.get_or_insert(field, Entry { text, revision })
-  if entry.text_at(revision) is some(was) {
-    if was != text { fail RecordError { field, reason: :reused_revision } }
-  } else if entry.translations.any((_, translation) => translation.made_from == revision) {
-    fail RecordError { field, reason: :translated_revision }
-  }
-
+  if entry.refusal_of(text, revision) is some(reason) { fail RecordError { field, reason } }
   if entry.revision == revision { return }
-  _ = entry.earlier.swap_remove(revision)
-  entry.earlier[entry.revision] = replace(edit entry.text, text)
-  entry.revision = revision
+  entry.revise(text, revision)
 }
 
 // Adds or replaces a translation. `made_from` is the revision that its translator worked from. A
