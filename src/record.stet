@@ -20,10 +20,18 @@ pub data Entry {
   // The source text of each other revision that the field has had. One is kept even if nothing here
   // was made from it, since its translation may still be on its way.
   earlier: Map<Revision, Text> = Map(),
+  // The other revisions whose translations are up to date, since only corrections have followed
+  // them. It's none, and not empty, so that it's left out of an uncorrected field's JSON.
+  corrected: Set<Revision>? = none,
 }
 
 pub fn Entry.is_outdated(self, translation: Translation) -> Bool {
-  translation.made_from != @revision
+  not @counts(translation.made_from)
+}
+
+// Whether a translation that's made from this revision is up to date.
+fn Entry.counts(self, revision: Str) -> Bool {
+  revision == @revision or (@corrected is some(corrected) and corrected.has(revision))
 }
 
 fn Entry.text_at(self, revision: Str) -> read Text? {
@@ -155,6 +163,22 @@ pub fn Record.set_source(edit self, field: Str, text: Str, revision: Str) fails 
   edit entry = @fields.get_or_insert(field, Entry { text, revision })
   if entry.refusal_of(text, revision) is some(reason) { fail RecordError { field, reason } }
   if entry.revision == revision { return }
+  entry.corrected = none
+  entry.revise(text, revision)
+}
+
+// Changes a field's source text without changing its meaning, so translations that were up to date
+// still are, until `set_source` gives it another revision. It's refused whenever `set_source` would
+// be, and also if the field has no source text yet.
+pub fn Record.correct_source(edit self, field: Str, text: Str, revision: Str) fails RecordError {
+  if revision.is_empty() { fail RecordError { field, reason: :empty_revision } }
+  edit entry = @fields.get(field) else fail RecordError { field, reason: :no_source }
+  if entry.refusal_of(text, revision) is some(reason) { fail RecordError { field, reason } }
+  if entry.revision == revision { return }
+  var corrected = entry.corrected.take() else Set<Revision>()
+  corrected.swap_remove(revision)
+  corrected.add(entry.revision)
+  entry.corrected = corrected
   entry.revise(text, revision)
 }
 

@@ -1,0 +1,139 @@
+// Source edits that don't change the meaning, and so keep the translations.
+
+import multilingual { Field, Language, Policy, Record, RecordError, Refusal, Schema, resolve }
+import ./listing { reader_of }
+
+const french = Language("fr")
+const german = Language("de")
+
+fn ketle() -> Record {
+  var record = Record(Language("en"))
+  record.set_source("title", "Pot", revision: "1")
+  record.set_translation("title", german, "Topf", made_from: "1")
+  record.set_source("title", "Ketle", revision: "2")
+  record.set_translation("title", french, "Bouilloire", made_from: "2")
+  record.set_source("subtitle", "Fast", revision: "1")
+  record.set_translation("subtitle", french, "Rapide", made_from: "1")
+  record.set_translation("subtitle", german, "Schnell", made_from: "1")
+  record.set_source("offer", "Free delivry", revision: "1")
+  record.set_blank("offer", french, made_from: "1")
+  record.set_translation("offer", german, "Gratis", made_from: "1")
+  record
+}
+
+fn kettle() -> Record {
+  var record = ketle()
+  record.correct_source("title", "Kettle", revision: "3")
+  record
+}
+
+// All that a reader gets: each value with its language, then what's outdated, and then the work.
+fn page(
+  record: Record,
+  tags: Str,
+  policy: Policy = :skip_outdated,
+  is_critical: Bool = false,
+) -> List<Text> {
+  schema = Schema([
+    [Field { name: "title", is_critical }, Field { name: "subtitle" }],
+    [Field { name: "offer" }],
+  ])
+
+  resolved = resolve(record, schema, reader_of(tags), policy)
+  resolved.values.map((name, text) => "{resolved.languages[name]}: {text}")
+    + resolved.outdated.map(name => "outdated: {name}")
+    + resolved.work.map(item => "to do: {item.field} {item.need} {item.language} {item.revision}")
+}
+
+const all_french: List<Text> = ["fr: Bouilloire", "fr: Rapide", "fr: "]
+
+test "a correction keeps the translations that were up to date" {
+  record = kettle()
+  policy = each(Policy.all)
+  expect page(record, "fr", policy) == all_french
+  expect record.translation("title", french)?.made_from == "2"
+  expect page(record, "en", policy) == ["en: Kettle", "en: Fast", "en: Free delivry"]
+}
+
+test "a correction doesn't revive an outdated translation" {
+  expect page(kettle(), "de")
+    == ["en: Kettle", "en: Fast", "de: Gratis", "to do: title outdated de 3"]
+}
+
+test "a blank stays blank through a correction" {
+  var record = ketle()
+  record.correct_source("offer", "Free delivery", revision: "2")
+  expect page(record, "fr de") == all_french
+}
+
+test "a critical field keeps what was up to date, and still shows nothing that wasn't" {
+  policy = each(Policy.all)
+  expect page(kettle(), "fr", policy, is_critical: true) == all_french
+  expect page(kettle(), "de", policy, is_critical: true)
+    == ["en: Kettle", "en: Fast", "de: Gratis", "to do: title outdated de 3"]
+}
+
+test "an ordinary edit to another revision ends the corrections" {
+  var record = kettle()
+  record.set_source("title", "Kettle", revision: "3")
+  expect page(record, "fr") == all_french
+  record.set_source("title", "Steel kettle", revision: "4")
+  expect page(record, "fr")
+    == ["en: Steel kettle", "en: Fast", "fr: ", "to do: title outdated fr 4"]
+  record.set_source("title", "Kettle", revision: "3")
+  expect page(record, "fr") == ["en: Kettle", "en: Fast", "fr: ", "to do: title outdated fr 3"]
+  record.set_source("title", "Ketle", revision: "2")
+  expect page(record, "fr") == all_french
+}
+
+test "an ordinary edit ends the corrections even if it goes back to one of them" {
+  var record = kettle()
+  record.correct_source("title", "Kettle!", revision: "4")
+  record.set_source("title", "Kettle", revision: "3")
+  expect page(record, "fr") == ["en: Kettle", "en: Fast", "fr: ", "to do: title outdated fr 3"]
+}
+
+test "giving the present text and revision again changes nothing" {
+  var record = kettle()
+  record.set_source("title", "Kettle", revision: "3")
+  record.correct_source("title", "Kettle", revision: "3")
+  record.correct_source("subtitle", "Fast", revision: "1")
+  expect record == kettle()
+}
+
+test "a correction may go back to an earlier text, whose translations then count too" {
+  var record = kettle()
+  record.correct_source("title", "Pot", revision: "1")
+  expect page(record, "de") == ["de: Topf", "de: Schnell", "de: Gratis"]
+  expect page(record, "fr") == all_french
+}
+
+test "going back doesn't bring back the corrections that an ordinary edit ended" {
+  var record = kettle()
+  record.set_source("title", "Steel kettle", revision: "4")
+  record.correct_source("title", "Kettle", revision: "3")
+  expect page(record, "fr") == ["en: Kettle", "en: Fast", "fr: ", "to do: title outdated fr 3"]
+}
+
+test "an earlier text under a new revision doesn't revive its translations" {
+  var record = ketle()
+  record.correct_source("title", "Pot", revision: "3")
+  expect page(record, "de") == ["en: Pot", "en: Fast", "de: Gratis", "to do: title outdated de 3"]
+}
+
+test "a correction that's refused changes nothing" {
+  (field, text, revision, reason) = each(
+    ("title", "Kettle", "2", Refusal.reused_revision),
+    ("title", "Kettle", "1", Refusal.reused_revision),
+    ("title", "Kettle", "", Refusal.empty_revision),
+    ("title", "Kettle", "9", Refusal.translated_revision),
+    ("colour", "Red", "1", Refusal.no_source),
+    ("colour", "Red", "", Refusal.empty_revision),
+  )
+
+  var record = ketle()
+  record.set_translation("title", german, "Kocher", made_from: "9")
+  before = copy record
+  expect record.correct_source(field, text, revision) fails RecordError { field, reason }
+  expect record == before
+}
