@@ -34,6 +34,11 @@ fn Entry.counts(self, revision: Str) -> Bool {
   revision == @revision or (@corrected is some(corrected) and corrected.has(revision))
 }
 
+fn Entry.can_replace(self, stored: Translation, made_from: Str) -> Bool {
+  if stored.made_from == @revision { return made_from == @revision }
+  @counts(made_from) or @is_outdated(stored)
+}
+
 fn Entry.text_at(self, revision: Str) -> read Text? {
   if revision == @revision { @text } else { @earlier.get(revision) }
 }
@@ -183,7 +188,8 @@ pub fn Record.correct_source(edit self, field: Str, text: Str, revision: Str) fa
 }
 
 // Adds or replaces a translation. `made_from` is the revision that its translator worked from. A
-// current translation is only replaced by another current one.
+// current translation is only replaced by another current one, and one of the present revision only
+// by another of that revision.
 pub fn Record.set_translation(edit self, field: Str, language: Language, text: Str, made_from: Str)
     fails RecordError {
   claim succeeds == (not text.is_empty() and (old self).can_store(field, language, made_from))
@@ -232,9 +238,7 @@ fn Record.store(edit self, field: Str, language: Language, text: Str, made_from:
   if made_from.is_empty() { fail RecordError { field, reason: :empty_revision } }
   if language == @language { fail RecordError { field, reason: :source_language } }
   edit entry = @fields.get(field) else fail RecordError { field, reason: :no_source }
-  if made_from != entry.revision
-      and entry.translations.get(language) is some(stored)
-      and not entry.is_outdated(stored) {
+  if entry.translations.get(language) is some(stored) and not entry.can_replace(stored, made_from) {
     fail RecordError { field, reason: :outdated_translation }
   }
 

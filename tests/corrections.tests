@@ -137,3 +137,32 @@ test "a correction that's refused changes nothing" {
   expect record.correct_source(field, text, revision) fails RecordError { field, reason }
   expect record == before
 }
+
+const outdated_title = RecordError { field: "title", reason: :outdated_translation }
+
+test "corrections add up, even for translations that are stored afterwards" {
+  var record = kettle()
+  record.correct_source("title", "Kettle!", revision: "4")
+  record.set_translation("title", german, "Wasserkocher", made_from: "2")
+  expect page(record, "de") == ["de: Wasserkocher", "de: Schnell", "de: Gratis"]
+  expect record.set_translation("title", french, "Marmite", made_from: "1") fails outdated_title
+  expect page(record, "fr") == all_french
+  record.set_translation("title", french, "Bouilloire !", made_from: "4")
+  expect record.set_translation(
+    "title",
+    french,
+    "La bouilloire",
+    made_from: "3",
+  ) fails outdated_title
+  expect page(record, "fr") == ["fr: Bouilloire !", "fr: Rapide", "fr: "]
+}
+
+test "translations of corrected revisions replace each other, in any order" {
+  var record = kettle()
+  record.correct_source("title", "Kettle!", revision: "4")
+  record.set_blank("title", french, made_from: "3")
+  expect page(record, "fr") == ["fr: ", "fr: Rapide", "fr: "]
+  expect record.set_blank("title", french, made_from: each("1", "9")) fails outdated_title
+  record.set_translation("title", french, "Bouilloire", made_from: "2")
+  expect page(record, "fr") == all_french
+}
