@@ -1,5 +1,6 @@
 // Source edits that don't change the meaning, and so keep the translations.
 
+import json
 import multilingual { Field, Language, Policy, Record, RecordError, Refusal, Schema, resolve }
 import ./listing { reader_of }
 
@@ -165,4 +166,24 @@ test "translations of corrected revisions replace each other, in any order" {
   expect record.set_blank("title", french, made_from: each("1", "9")) fails outdated_title
   record.set_translation("title", french, "Bouilloire", made_from: "2")
   expect page(record, "fr") == all_french
+}
+
+test "a record that's read back keeps its corrections" {
+  var record = kettle()
+  record.correct_source("offer", "Free delivery", revision: "2")
+  loaded = json.decode_strict<Record>(json.encode(record))
+  expect page(loaded, "fr") == all_french
+  expect loaded == record
+}
+
+test "corrections are kept even if the earlier texts are forgotten" {
+  saved = json.encode(kettle())
+  forgotten = saved.replace(`,"earlier":{"1":"Pot","2":"Ketle"}`, "")
+  expect forgotten != saved
+  var record = json.decode_strict<Record>(forgotten)
+  expect page(record, "fr") == all_french
+  expect record.correct_source("title", "Urn", revision: each("1", "2")) fails RecordError {
+    field: "title",
+    reason: :translated_revision,
+  }
 }

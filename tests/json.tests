@@ -104,3 +104,16 @@ test "a record that was never corrected is written with just these members" {
   expect json.encode(record) == written
   expect json.decode_strict<Record>(written) == record
 }
+
+test "a field's corrected revisions are written until an ordinary edit ends them" {
+  var record = Record(Language("en"))
+  record.set_source("title", "Ketle", revision: "1")
+  record.correct_source("title", "Kettle", revision: "2")
+  written = `{"language":"en","fields":{"title":{"text":"Kettle","revision":"2","translations":{},`
+    + `"earlier":{"1":"Ketle"},"corrected":["1"]}}}`
+
+  expect json.encode(record) == written
+  expect json.decode_strict<Record>(written.replace(`["1"]`, `[""]`)) fails json.Error { .. }
+  record.set_source("title", "Urn", revision: "3")
+  expect not json.encode(record).contains("corrected")
+}
