@@ -23,6 +23,7 @@ table Stamp | spelling: Str {
 
 type Edit =
   | source(Name, Words, Stamp)
+  | correct(Name, Words, Stamp)
   | translate(Name, Tongue, Words, Stamp)
   | blank(Name, Tongue, Stamp)
   | remove(Name, Tongue)
@@ -31,10 +32,31 @@ type Model { accepted: List<Edit> = [] }
 
 fn Model.source(self, name: Name) -> (Words, Stamp)? {
   for change in reverse @accepted {
-    if change is :source(other, words, stamp) and other == name { return (words, stamp) }
+    match change {
+      :source(n, words, stamp) | :correct(n, words, stamp) if n == name => return (words, stamp)
+      else => {}
+    }
   }
 
   none
+}
+
+fn Model.has_had(self, name: Name, words: Words, stamp: Stamp) -> Bool {
+  @accepted.has(:source(name, words, stamp)) or @accepted.has(:correct(name, words, stamp))
+}
+
+// The revision of the last ordinary edit that changed it, and that of each correction since.
+fn Model.counting(self, name: Name) -> List<Stamp> {
+  var stamps = List<Stamp>()
+  for change in @accepted {
+    match change {
+      :source(n, _, stamp) if n == name and stamps.last() != stamp => stamps = [stamp]
+      :correct(n, _, stamp) if n == name => stamps.push(stamp)
+      else => {}
+    }
+  }
+
+  stamps
 }
 
 fn Model.translation(self, name: Name, tongue: Tongue) -> (Words, Stamp)? {
@@ -52,20 +74,23 @@ fn Model.translation(self, name: Name, tongue: Tongue) -> (Words, Stamp)? {
 
 fn Model.refusal(self, change: Edit) -> Refusal? {
   match change {
-    :source(_, _, :empty) => :empty_revision
-    :source(name, words, stamp) => {
-      is_reused = Words.all.any(was => was != words and @accepted.has(:source(name, was, stamp)))
+    :source(_, _, :empty) | :correct(_, _, :empty) => :empty_revision
+    :source(name, words, stamp) | :correct(name, words, stamp) => {
+      is_reused = Words.all.any(was => was != words and @has_had(name, was, stamp))
       if is_reused { return :reused_revision }
       is_translated = Tongue.all.any(tongue => @translation(name, tongue)?.1 == stamp)
-      if is_translated and not @accepted.has(change) { :translated_revision } else { none }
+      if is_translated and not @has_had(name, words, stamp) { return :translated_revision }
+      if change is :correct(_, _, _) and @source(name) is none { :no_source } else { none }
     }
     :translate(_, _, :empty, _) => :empty_text
     :translate(_, _, _, :empty) | :blank(_, _, :empty) => :empty_revision
     :translate(_, :en, _, _) | :blank(_, :en, _) => :source_language
     :translate(name, tongue, _, stamp) | :blank(name, tongue, stamp) => {
       (_, revision) = @source(name) else return :no_source
-      is_current = @translation(name, tongue)?.1 == revision
-      if is_current and stamp != revision { :outdated_translation } else { none }
+      (_, stored) = @translation(name, tongue) else return none
+      counting = @counting(name)
+      if counting.has(stored) and not counting.has(stamp) { return :outdated_translation }
+      if stored == revision and stamp != revision { :outdated_translation } else { none }
     }
     :remove(_, _) => none
   }
@@ -83,10 +108,10 @@ fn Model.names(self) -> List<Name> {
 
 // The text and the language that a reader of fr and then de should get.
 fn Model.shown(self, name: Name, allows_outdated: Bool) -> (Text, Text)? {
-  (source, revision) = try @source(name)
+  (source, _) = try @source(name)
   for tongue in [Tongue.fr, :de] {
     (words, made_from) = @translation(name, tongue) else continue
-    if made_from == revision or allows_outdated { return (words.spelling, tongue.name) }
+    if @counting(name).has(made_from) or allows_outdated { return (words.spelling, tongue.name) }
   }
 
   (source.spelling, "en")
@@ -121,6 +146,7 @@ fn Model.expect_same(self, record: Record) {
 fn apply(edit record: Record, change: Edit) {
   match change {
     :source(name, words, stamp) => record.set_source(name.name, words.spelling, stamp.spelling)
+    :correct(name, words, stamp) => record.correct_source(name.name, words.spelling, stamp.spelling)
     :translate(name, tongue, words, stamp) =>
       record.set_translation(name.name, Language(tongue.name), words.spelling, stamp.spelling)
     :blank(name, tongue, stamp) =>
@@ -158,6 +184,27 @@ test "any four edits of a warning and its French leave it as they leave the mode
     :translate(:warning, :fr, :b, :second),
     :blank(:warning, :fr, :first),
     :remove(:warning, :fr),
+  ]
+
+  (first, second) = (each(changes), each(changes))
+  for third in changes {
+    for fourth in changes {
+      compare([:source(:warning, :a, :first), first, second, third, fourth])
+    }
+  }
+}
+
+test "any four edits among three revisions, with corrections, leave it as they leave the model" {
+  changes: List<Edit> = [
+    :source(:warning, :a, :first),
+    :source(:warning, :b, :second),
+    :source(:warning, :a, :third),
+    :correct(:warning, :a, :first),
+    :correct(:warning, :b, :second),
+    :correct(:warning, :a, :third),
+    :translate(:warning, :fr, :a, :first),
+    :blank(:warning, :fr, :second),
+    :translate(:warning, :fr, :b, :third),
   ]
 
   (first, second) = (each(changes), each(changes))

@@ -15,8 +15,9 @@ table Tongue | tag: Str     | parent: Str? {
 
 type State = missing | current | outdated | blank | outdated_blank
 
-// A field has a state for each Tongue. The one for the source language is ignored.
-data Column { is_critical: Bool, is_absent: Bool, states: [State; 7] }
+// A field has a state for each Tongue. The one for the source language is ignored. A field may
+// be corrected after it's translated, which leaves its states as they were.
+data Column { is_critical: Bool, is_absent: Bool, states: [State; 7], is_corrected: Bool = false }
 
 data World {
   source: Tongue,
@@ -89,17 +90,23 @@ fn World.record(self) -> Record {
     for c, column in group {
       if column.is_absent { continue }
       name = "{g}.{c}"
-      record.set_source(name, "{name} {@source}", revision: "{name} new")
+      translated = if column.is_corrected { "{name} typo" } else { "{name} new" }
+      text = if column.is_corrected { "typo" } else { "{name} {@source}" }
+      record.set_source(name, text, revision: translated)
       for tongue in Tongue.all.filter(tongue => tongue != @source) {
         state = @state(column, tongue)
         language = Language(tongue.tag)
-        made_from = if is_old(state) { "{name} old" } else { "{name} new" }
+        made_from = if is_old(state) { "{name} old" } else { translated }
         match state {
           :missing => {}
           :current | :outdated =>
             record.set_translation(name, language, "{name} {tongue}", made_from)
           :blank | :outdated_blank => record.set_blank(name, language, made_from)
         }
+      }
+
+      if column.is_corrected {
+        record.correct_source(name, "{name} {@source}", revision: "{name} new")
       }
     }
   }
