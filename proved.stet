@@ -26,7 +26,7 @@ pub fn linked_fields_share_a_language(
   )
 }
 
-// What's shown is the source text, or a translation that was made from it.
+// What's shown is the source text, or a translation of it or of a text that it only corrects.
 pub fn critical_fields_are_current(
   record: Record,
   schema: Schema,
@@ -43,7 +43,7 @@ pub fn critical_fields_are_current(
             and record.fields.get(field.name) is some(entry) {
           shown = resolved.values[field.name]
           if entry.translations.get(resolved.languages[field.name]) is some(translation) {
-            shown == translation.text and translation.made_from == entry.revision
+            shown == translation.text and record.counts(field.name, translation.made_from)
           } else {
             shown == entry.text
           }
@@ -55,12 +55,14 @@ pub fn critical_fields_are_current(
 
 pub type Edit =
   | source(field: Text, text: Text, revision: Text)
+  | correction(field: Text, text: Text, revision: Text)
   | translation(field: Text, language: Language, text: Text, made_from: Text)
   | blank(field: Text, language: Language, made_from: Text)
   | removal(field: Text, language: Language)
 
 // A translator works from the record as it's `seen`. If a critical field's text is different after
-// any edits, then nothing that they made from it is shown, whenever it was stored.
+// any edits that don't correct it, then nothing that they made from it is shown, whenever it was
+// stored.
 pub fn changed_text_retires_its_translations(
   seen: Record,
   edits: [Edit],
@@ -71,8 +73,13 @@ pub fn changed_text_retires_its_translations(
   claim if succeeds { result }
 
   var record = copy seen
-  for change in edits {
+  for at, change in edits {
     invariant every name, was in seen.fields { record.text_at(name, was.revision) == was.text }
+    invariant every name, was in seen.fields {
+      if record.is_corrected(name) and not corrects(edits[..at], name) {
+        record.fields[name].revision == was.revision
+      }
+    }
 
     apply(edit record, change) catch _ {}  // The caller may carry on after a refusal.
   }
@@ -83,7 +90,8 @@ pub fn changed_text_retires_its_translations(
       every field in group {
         if (field.is_critical or policy == :skip_outdated)
             and seen.fields.get(field.name) is some(was)
-            and record.fields[field.name].text != was.text {
+            and record.fields[field.name].text != was.text
+            and not corrects(edits, field.name) {
           record.translation(field.name, languages[field.name])?.made_from != was.revision
         }
       }
@@ -91,9 +99,14 @@ pub fn changed_text_retires_its_translations(
   )
 }
 
+spec fn corrects(edits: [Edit], name: Text) -> Bool {
+  any change in edits { change is :correction(field, _, _) and field == name }
+}
+
 fn apply(edit record: Record, change: Edit) {
   match change {
     :source(field, text, revision) => record.set_source(field, text, revision)
+    :correction(field, text, revision) => record.correct_source(field, text, revision)
     :translation(field, language, text, made_from) =>
       record.set_translation(field, language, text, made_from)
     :blank(field, language, made_from) => record.set_blank(field, language, made_from)
@@ -114,10 +127,8 @@ pub fn blanks_stay_blank(
   values = resolve(record, schema, reader, policy).values
   proof_only(
     every group in schema.groups {
-      if reader.chain.first() is some(first) and every field in group {
-        record.fields.get(field.name) is some(entry)
-          and entry.translations.get(first)?.made_from == entry.revision
-      } {
+      if reader.chain.first() is some(first)
+          and every field in group { record.is_current(field.name, first) } {
         every field in group {
           if record.fields[field.name].translations[first].is_blank {
             values[field.name].is_empty()
@@ -145,8 +156,8 @@ pub fn readers_order_is_kept(
     every group in schema.groups {
       every at, wanted in preferences {
         if every field in group {
-          if record.fields.get(field.name) is some(entry) and wanted != record.language {
-            entry.translations.get(wanted)?.made_from == entry.revision
+          if record.fields.has(field.name) and wanted != record.language {
+            record.is_current(field.name, wanted)
           }
         } {
           every field in group {
@@ -218,9 +229,9 @@ pub fn backlog_is_whole(
   work = resolve(record, schema, reader, policy).work
   proof_only(
     every name,
-    entry in record.fields {
+    _ in record.fields {
       language == record.language
-        or entry.translations.get(language)?.made_from == entry.revision
+        or record.is_current(name, language)
         or any item in work { item.field == name and item.language == language }
     },
   )

@@ -79,7 +79,7 @@ pub type Record { pub readonly language: Language, pub readonly fields: Map<Text
     }
   }
 
-  // A stored translation only ever becomes current for the very text that it's known to be of.
+  // A field only takes a stored translation's revision with the very text that it's known to be of.
   claim every method {
     every name: Text {
       every language: Language {
@@ -91,20 +91,44 @@ pub type Record { pub readonly language: Language, pub readonly fields: Map<Text
     }
   }
 
-  // A translation that's up to date may be removed, but never replaced by one that isn't.
+  // An outdated translation is only ever revived by the very text that it's known to be of.
+  claim every method {
+    every name: Text {
+      every language: Language {
+        if (old self).translation(name, language) is some(stored)
+            and not (old self).counts(name, stored.made_from)
+            and @counts(name, stored.made_from) {
+          (old self).text_at(name, stored.made_from) == @fields[name].text
+        }
+      }
+    }
+  }
+
+  // A translation that's up to date may be removed, but never replaced by one that isn't. One of
+  // the present revision is only replaced by another of that revision.
   claim every method {
     every name: Text {
       every language: Language {
         if (old self).is_current(name, language) and @translation(name, language) is some(stored) {
-          stored.made_from == (old self).fields[name].revision
+          (old self).counts(name, stored.made_from)
+            and if (old self).is_of_present_revision(name, language) {
+              stored.made_from == (old self).fields[name].revision
+            }
         }
       }
     }
   }
 
   // Otherwise storing a translation could make an outdated one pass as current.
-  claim every method except [set_source] {
+  claim every method except [set_source, correct_source] {
     every name: Text { @has_same_source(old self, name) }
+  }
+
+  // Until a field is corrected, only its present revision counts.
+  claim every method except [correct_source] {
+    every name: Text {
+      if @is_corrected(name) { (old self).is_corrected(name) }
+    }
   }
 
 pub Record is Json
@@ -153,16 +177,13 @@ pub fn Record.set_source(edit self, field: Str, text: Str, revision: Str) fails 
     identical(self, old self)
   }
 
-  claim every other: Text {
-    other == revision or @text_at(field, other) == (old self).text_at(field, other)
+  claim if (old self).fields.get(field)?.revision == revision {
+    identical(self, old self)
+  } else if succeeds {
+    not @is_corrected(field)
   }
 
-  claim every name: Text { name == field or @has_same_source(old self, name) }
-  claim every name: Text {
-    every language: Language {
-      @translation(name, language) == (old self).translation(name, language)
-    }
-  }
+  claim @has_only_revised(old self, field, revision)
 
   if revision.is_empty() { fail RecordError { field, reason: :empty_revision } }
   edit entry = @fields.get_or_insert(field, Entry { text, revision })
@@ -176,6 +197,23 @@ pub fn Record.set_source(edit self, field: Str, text: Str, revision: Str) fails 
 // still are, until `set_source` gives it another revision. It's refused whenever `set_source` would
 // be, and also if the field has no source text yet.
 pub fn Record.correct_source(edit self, field: Str, text: Str, revision: Str) fails RecordError {
+  claim succeeds
+    == ((old self).fields.has(field) and (old self).can_set_source(field, text, revision))
+  claim if succeeds {
+    @fields[field].text == text and @fields[field].revision == revision
+  } else {
+    identical(self, old self)
+  }
+
+  claim if (old self).fields.get(field)?.revision == revision { identical(self, old self) }
+  claim if succeeds {
+    every other: Text {
+      @counts(field, other) == (other == revision or (old self).counts(field, other))
+    }
+  }
+
+  claim @has_only_revised(old self, field, revision)
+
   if revision.is_empty() { fail RecordError { field, reason: :empty_revision } }
   edit entry = @fields.get(field) else fail RecordError { field, reason: :no_source }
   if entry.refusal_of(text, revision) is some(reason) { fail RecordError { field, reason } }
@@ -256,11 +294,27 @@ spec fn Record.can_store(self, field: Str, language: Language, made_from: Str) -
   @fields.has(field)
     and language != @language
     and not made_from.is_empty()
-    and (made_from == @fields[field].revision or not @is_current(field, language))
+    and (@counts(field, made_from) or not @is_current(field, language))
+    and (made_from == @fields[field].revision or not @is_of_present_revision(field, language))
 }
 
-// Whether a field has a translation in a language, blank or not, of its present revision.
-spec fn Record.is_current(self, name: Str, language: Language) -> Bool {
+// Whether a field's translations from this revision are up to date.
+pub spec fn Record.counts(self, name: Str, revision: Str) -> Bool {
+  entry = @fields.get(name) else return false
+  if entry.revision == revision { return true }
+  entry.corrected is some(corrected) and corrected.has(revision)
+}
+
+pub spec fn Record.is_corrected(self, name: Str) -> Bool {
+  @fields.get(name) is some(entry) and entry.corrected is not none
+}
+
+// Whether a field has a translation in a language, blank or not, that's up to date.
+pub spec fn Record.is_current(self, name: Str, language: Language) -> Bool {
+  @translation(name, language) is some(stored) and @counts(name, stored.made_from)
+}
+
+spec fn Record.is_of_present_revision(self, name: Str, language: Language) -> Bool {
   @translation(name, language) is some(stored) and stored.made_from == @fields[name].revision
 }
 
@@ -271,13 +325,27 @@ pub spec fn Record.text_at(self, name: Str, revision: Str) -> Text? {
   if entry.earlier.has(revision) { entry.earlier[revision] } else { none }
 }
 
-// Whether a field has the source texts and revisions that it had before, or is still absent.
+// Whether a field has the source texts, revisions and corrections that it had, or is still absent.
 spec fn Record.has_same_source(self, before: Record, name: Text) -> Bool {
   was = before.fields.get(name) else return not @fields.has(name)
   @fields.get(name) is some(entry)
     and entry.text == was.text
     and entry.revision == was.revision
     and identical(entry.earlier, was.earlier)
+    and identical(entry.corrected, was.corrected)
+}
+
+// Whether the field's other revisions, the other fields and every translation are as they were.
+spec fn Record.has_only_revised(self, before: Record, field: Str, revision: Str) -> Bool {
+  (every other: Text {
+    other == revision or @text_at(field, other) == before.text_at(field, other)
+  })
+    and (every name: Text { name == field or @has_same_source(before, name) })
+    and every name: Text {
+      every language: Language {
+        @translation(name, language) == before.translation(name, language)
+      }
+    }
 }
 
 // Whether the translation is there as it was given, and all the others are as they were.

@@ -23,7 +23,8 @@ pub spec fn is_missing(record: Record, name: Text, language: Language) -> Bool {
 
 pub spec fn is_outdated(record: Record, name: Text, language: Language) -> Bool {
   entry = record.fields.get(name) else return false
-  entry.translations.get(language) is some(translation) and translation.made_from != entry.revision
+  entry.translations.get(language) is some(translation)
+    and not record.counts(name, translation.made_from)
 }
 
 pub spec fn is_usable(
