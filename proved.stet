@@ -1,8 +1,9 @@
 // The harms that must never come to a reader, for any record, schema, reader and policy. This file
 // is only here for its proofs, and the package's users can't import it.
 
-import ./multilingual { Fallbacks, Language, Policy, Reader, Record, Schema, resolve }
+import ./multilingual { Fallbacks, Field, Language, Policy, Reader, Record, Schema, resolve }
 import ./src/header { Header }
+import ./src/rules
 
 pub fn linked_fields_share_a_language(
   record: Record,
@@ -101,6 +102,129 @@ pub fn changed_text_retires_its_translations(
 
 spec fn corrects(edits: [Edit], name: Text) -> Bool {
   any change in edits { change is :correction(field, _, _) and field == name }
+}
+
+// Once a critical field is reworded, no later edit or correction lets an older translation be
+// shown, unless it gives the field that translation's own revision again.
+pub fn rewording_outlasts_corrections(
+  before: Record,
+  name: Text,
+  text: Text,
+  revision: Text,
+  later: [Edit],
+  schema: Schema,
+  reader: Reader,
+  policy: Policy,
+) -> ProofOnly<Bool> {
+  claim if succeeds and before.fields.get(name)?.revision != revision { result }
+
+  var record = copy before
+  record.set_source(name, text, revision)
+  for at, change in later {
+    invariant record.text_at(name, revision) == text
+    invariant if before.fields.get(name)?.revision != revision {
+      every other: Text {
+        if record.counts(name, other) { other == revision or gives(later[..at], name, other) }
+      }
+    }
+
+    apply(edit record, change) catch _ {}
+  }
+
+  languages = resolve(record, schema, reader, policy).languages
+  proof_only(
+    every group in schema.groups {
+      every field in group {
+        if field.name == name
+            and (field.is_critical or policy == :skip_outdated)
+            and record.translation(name, languages[name]) is some(shown) {
+          shown.made_from == revision or gives(later, name, shown.made_from)
+        }
+      }
+    }
+  )
+}
+
+spec fn gives(edits: [Edit], name: Text, wanted: Text) -> Bool {
+  any change in edits {
+    match change {
+      :source(field, _, revision) | :correction(field, _, revision) =>
+        field == name and revision == wanted
+      else => false
+    }
+  }
+}
+
+// A correction under a new revision moves no reader to another language, for any field, and changes
+// nothing about what's reported as outdated.
+pub fn correction_keeps_every_language(
+  before: Record,
+  name: Text,
+  text: Text,
+  revision: Text,
+  schema: Schema,
+  reader: Reader,
+  policy: Policy,
+) -> ProofOnly<Bool> {
+  claim if succeeds { result }
+
+  if before.fields.get(name) is some(entry) and entry.earlier.has(revision) {
+    return proof_only(true)
+  }
+
+  var record = copy before
+  record.correct_source(name, text, revision)
+  prove every field: Text {
+    every language: Language {
+      rules.is_outdated(record, field, language) == rules.is_outdated(before, field, language)
+        and rules.is_missing(record, field, language) == rules.is_missing(before, field, language)
+    }
+  }
+
+  was = resolve(before, schema, reader, policy)
+  page = resolve(record, schema, reader, policy)
+  prove every group in schema.groups {
+    every language: Language {
+      if rules.is_best(record, group, reader.chain, policy, language) {
+        rules.is_best(before, group, reader.chain, policy, language)
+      }
+    }
+  } by {
+    same_best(before, record, group, reader.chain, policy)
+  }
+
+  proof_only(
+    every group in schema.groups {
+      every field in group {
+        page.languages.get(field.name) == was.languages.get(field.name)
+          and page.outdated.has(field.name) == was.outdated.has(field.name)
+      }
+    }
+  )
+}
+
+// The best language depends only on which translations are missing or outdated.
+proof fn same_best(a: Record, b: Record, group: [Field], chain: [Language], policy: Policy) {
+  require a.language == b.language
+  require every name: Text {
+    every language: Language {
+      rules.is_outdated(a, name, language) == rules.is_outdated(b, name, language)
+        and rules.is_missing(a, name, language) == rules.is_missing(b, name, language)
+    }
+  }
+
+  claim every language: Language {
+    rules.is_best(a, group, chain, policy, language)
+      == rules.is_best(b, group, chain, policy, language)
+  }
+
+  prove every language: Language {
+    rules.is_usable(a, group, language, false) == rules.is_usable(b, group, language, false)
+  }
+
+  prove every language: Language {
+    rules.is_usable(a, group, language, true) == rules.is_usable(b, group, language, true)
+  }
 }
 
 fn apply(edit record: Record, change: Edit) {
