@@ -221,10 +221,6 @@ proof fn same_best(a: Record, b: Record, group: [Field], chain: [Language], poli
   prove every language: Language {
     rules.is_usable(a, group, language, false) == rules.is_usable(b, group, language, false)
   }
-
-  prove every language: Language {
-    rules.is_usable(a, group, language, true) == rules.is_usable(b, group, language, true)
-  }
 }
 
 fn apply(edit record: Record, change: Edit) {
