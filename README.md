@@ -58,6 +58,7 @@ The title is German because French lacks its subtitle, the offer is blank in Fre
 | `Reader.match_preferences(preferences, published, fallbacks)` | The same, from a list of languages. |
 | `Record(language)` | Starts a record whose source text is in that language. |
 | `record.set_source`, `set_translation`, `set_blank` | Add or replace a text, or fail with `RecordError`. |
+| `record.correct_source` | Changes a source text and keeps its translations up to date, or fails with `RecordError`. |
 | `record.translation`, `remove_translation` | Get or remove a field's translation in one language. |
 | `resolve(record, schema, reader, policy)` | Returns `values`, their `languages`, the set of fields shown `outdated`, and `work`. It fails with `UnknownField` if the record has a field that the schema doesn't list. `policy` is optional. |
 
@@ -122,17 +123,50 @@ The Belgian offer stays unseen until fr-BE is published. This program is demo/br
 The chain may be empty. The source text is still the last resort, even if its language is refused or unpublished. A matched reader resolves like any other, under every policy, so linked fields need the very same tag, and a blank stops the fallback to kin too.
 
 ## Outdated translations
-A translation, blank or not, is outdated if its `made_from` differs from its field's `revision`. A revision is any text that isn't empty, such as a counter or a hash of the source text. A record keeps the source text of each revision that a field has had, and `set_source` refuses to give one of them a different text. Going back to an earlier text with its own revision is fine, and makes its translations current again.
+A translation, blank or not, is outdated if its `made_from` differs from its field's `revision`, unless a correction (below) has kept it up to date. A revision is any text that isn't empty, such as a counter or a hash of the source text. A record keeps the source text of each revision that a field has had, and `set_source` refuses to give one of them a different text. Going back to an earlier text with its own revision is fine, and makes its translations current again.
 
 If one of a field's stored translations, blank or not, was made from a revision that's neither its present one nor an earlier one, the record can't know what text was translated. So `set_source` refuses that revision with `:translated_revision`. Use another, or remove those translations first. If you know that one is right, store it again after its source.
 
-A current translation, blank or not, is only replaced by another of the present revision. `set_translation` and `set_blank` refuse any other with `:outdated_translation`. Otherwise the last one stored wins. Both refusals apply to every field, critical or not, and are only given if no other reason applies.
+A translation that's up to date, or *current*, blank or not, is only replaced by another that is. One of the present revision is only replaced by another of the present revision. `set_translation` and `set_blank` refuse any other with `:outdated_translation`. Otherwise the last one stored wins. Both refusals apply to every field, critical or not, and are only given if no other reason applies.
 
 | Policy | A field that isn't critical uses an outdated translation |
 |-|-|
 | `:skip_outdated`, the default | never |
 | `:prefer_current` | only if no language in the reader's chain is up to date for its group |
 | `:allow_outdated` | whenever it's the first that's found |
+
+## Corrections
+A *correction* is a source edit that you say doesn't change the meaning, such as fixing a typo. Make one with `correct_source`, which takes the same arguments as `set_source`.
+```stet
+import local/multilingual { Field, Language, Reader, Record, Schema, resolve }
+
+fn main() {
+  schema = Schema([[Field { name: "title" }]])
+  french = Language("fr")
+
+  var kettle = Record(Language("en"))
+  kettle.set_source("title", "Ketle", revision: "1")
+  kettle.set_translation("title", french, "Bouilloire", made_from: "1")
+
+  kettle.correct_source("title", "Kettle", revision: "2")
+  Console.print(resolve(kettle, schema, Reader([french])).values["title"])
+
+  kettle.set_source("title", "Steel kettle", revision: "3")
+  Console.print(resolve(kettle, schema, Reader([french])).values["title"])
+}
+```
+```text
+Bouilloire
+Steel kettle
+```
+This program is demo/typo.stet.
+
+- Translations that were up to date, blank or not, still are. Readers get them, and they're neither reported as outdated nor listed as work. Each keeps its `made_from`. **That goes for critical fields too, so use `set_source` if the meaning may have changed.**
+- Corrections add up. If you correct revision 2 to 3, and then to 4, a translation made from any of the three is up to date, even one that you store afterwards.
+- A translation that was outdated stays so, unless the correction goes back to the text and revision that it was made from.
+- `set_source` with another revision ends all this, even with one of those three. Only translations of that very revision are then up to date.
+- Giving the present text and revision again, by either call, changes nothing.
+- A correction is refused for the same reasons as `set_source`, and otherwise with `:no_source` if the field has no source text yet.
 
 ## Translation work
 `work` has each translation that's `:missing` or `:outdated` in the language that was chosen for a field, or in one that the reader would have preferred. An item has its `field`, `language`, `need`, `is_critical` and the `revision` to translate, and critical ones come first. A missing fr-CA is left out if fr was tried too, and a missing en if the reader was shown en-US. But it's listed if part of the group is already in that language, or if you gave the language an empty list of fallbacks.
@@ -151,10 +185,12 @@ After `import json`, `json.encode` writes a `Record` or a result, and `json.deco
 ```
 A field may also have `"earlier": {"REVISION": "TEXT"}`, with the source texts that it had before. Leave that out to forget them. A forgotten revision that a stored translation names is then refused, even for the text that it had, and it's up to you not to reuse the others.
 
+A field that's been corrected also has `"corrected": ["REVISION"]`, with the other revisions whose translations are up to date. They stay so even if you leave out `earlier`. Any other field is written without it.
+
 ## What's proved
 For every record, schema, chain and policy (multilingual.stet and proved.stet):
 - Linked fields come from one language.
-- A critical field shows its source text or a translation of the present revision. Under `:skip_outdated`, so does every field.
+- A critical field shows its source text or a translation that's up to date: one of the present revision, or of one that corrections have kept. Under `:skip_outdated`, so does every field.
 - Each group gets the first language in the chain that the policy allows, or else the source. A blank counts as a translation, and a missing one doesn't.
 - The result has exactly the record's fields, each with the record's text for the language reported, and `outdated` names exactly the outdated ones.
 - Each item of work really is missing or outdated. Every outdated translation that was shown, or was ahead of the one shown, is listed. So is every missing one that was ahead of it, unless that language's parent was tried too, or the reader was shown a direct form of it.
@@ -162,12 +198,15 @@ For every record, schema, chain and policy (multilingual.stet and proved.stet):
 - `resolve` always ends, never panics, and fails only for a field that the schema doesn't list.
 
 For every edit of a record (src/record.stet and proved.stet):
-- `set_translation` and `set_blank` succeed exactly when the field has source text, the language isn't the source's, `made_from` isn't empty, nor `set_translation`'s text, and they wouldn't replace a current translation with an outdated one. `set_source` succeeds unless its revision is empty, is one that the field has had for a different text, or is one that only a stored translation of the field has named.
+- `set_translation` and `set_blank` succeed exactly when the field has source text, the language isn't the source's, `made_from` isn't empty, nor `set_translation`'s text, and they wouldn't replace a current translation with an outdated one, or one of the present revision with one of another. `set_source` succeeds unless its revision is empty, is one that the field has had for a different text, or is one that only a stored translation of the field has named. `correct_source` succeeds exactly when `set_source` would and the field has source text.
 - What's accepted is stored as given, and what's refused changes nothing. `remove_translation` removes and returns the one that it's asked for.
-- No edit changes any other translation. Only `set_source` changes a source text or a revision, and only its own field's.
+- No edit changes any other translation. Only `set_source` and `correct_source` change a source text, a revision or which revisions are up to date, and only their own field's. Given the present revision, they change nothing.
 - No edit makes a stored translation current, unless the record already had that very text under the revision that it was made from.
-- No edit replaces a current translation, blank or not, with one that isn't.
-- If a critical field's text is different after any sequence of edits, no translation of the revision that it had before is shown, even one that arrives late.
+- No edit replaces a current translation, blank or not, with one that isn't, or one of the present revision with one of another.
+- After a correction, a field's up-to-date revisions are exactly those from before and the one that it gave. Until its first correction, and after `set_source` with another revision, only its present revision is up to date.
+- A correction under a new revision changes neither the language that any reader gets for any field, nor which fields are reported as outdated.
+- If a critical field's text is different after any sequence of edits that doesn't correct it, no translation of the revision that it had before is shown, even one that arrives late.
+- Once `set_source` gives a critical field another revision, it only shows translations of that one, or of one that a later edit or correction gave it.
 
 For `Reader(preferences, fallbacks)`, with any preferences and fallbacks (src/reader.stet and proved.stet):
 - Building the chain ends and never panics, even if fallbacks form a cycle.
@@ -186,6 +225,7 @@ For a matched reader, with any header or list, published languages and fallbacks
 
 ## Where the proofs stop
 - `made_from` is taken on trust. Nothing can tell that a translator worked from some other text.
+- So is a correction, and `corrected` in JSON. Nothing can tell that the meaning changed after all.
 - A record only knows the revisions that it has source text for, and those that its stored translations name. A new text can take any other, such as a draft's, or an old one if you build the record afresh or read it from JSON without `earlier`. A translation of the draft or the old text that's stored after that passes as current.
 - A chain's proofs take parents from `Language.parent`. It's proved to cut the tag short at a hyphen. Which tags have a parent, which hyphen, and that a script is never dropped, are only tested.
 - A matched reader's proofs start from the tags and weights that were read. Reading those from the header's text is only tested. So are which tags are kin, and which languages join the chain besides the preferences, and where: fallbacks, kin and those that `*` lets in.
@@ -196,6 +236,6 @@ A record that's read from JSON is checked at run time. It's refused if it has a 
 ## What's only tested
 Reading tags and what their errors say, which policy is the default, the order among the fallbacks that follow one preference, whether a missing translation is listed when another form of its language could stand in, that no work is listed twice, an item's `is_critical`, the order of fields and of work, which reason a refusal gives, and reading and writing JSON.
 
-Three plain models check generated cases: tests/model.tests has chains and `resolve`, with fallbacks and tags of up to three subtags, tests/matching_model.tests has headers and matched chains, and tests/edits.tests has sequences of edits.
+Three plain models check generated cases: tests/model.tests has chains and `resolve`, with fallbacks and tags of up to three subtags, tests/matching_model.tests has headers and matched chains, and tests/edits.tests has sequences of edits and corrections.
 
-test/large_headers.stet checks that eight kinds of 64 KB header are each matched to 200 published languages in under a second.
+test/large_headers.stet checks that eight kinds of 64 KB header are each matched to 200 published languages in under a second. test/many_corrections.stet checks that a field can be corrected 100,000 times, written, read back and resolved in under ten.
