@@ -185,7 +185,7 @@ After `import json`, `json.encode` writes a `Record` or a result, and `json.deco
 ```
 A field may also have `"earlier": {"REVISION": "TEXT"}`, with the source texts that it had before. Leave that out to forget them. A forgotten revision that a stored translation names is then refused, even for the text that it had, and it's up to you not to reuse the others.
 
-A field that's been corrected also has `"corrected": ["REVISION"]`, with the other revisions whose translations are up to date. They stay so even if you leave out `earlier`. Any other field is written without it.
+From a correction until `set_source` gives it another revision, a field also has `"corrected": ["REVISION"]`, with the other revisions whose translations are up to date. They stay so even if you leave out `earlier`. Any other field is written without it.
 
 ## What's proved
 For every record, schema, chain and policy (multilingual.stet and proved.stet):
