@@ -193,41 +193,50 @@ For every record, schema, chain and policy (multilingual.stet and proved.stet):
 - A critical field shows its source text or a translation that's up to date: one of the present revision, or of one that corrections have kept. Under `:skip_outdated`, so does every field.
 - Each group gets the first language in the chain that the policy allows, or else the source. A blank counts as a translation, and a missing one doesn't.
 - The result has exactly the record's fields, each with the record's text for the language reported, and `outdated` names exactly the outdated ones.
-- Each item of work really is missing or outdated. Every outdated translation that was shown, or was ahead of the one shown, is listed. So is every missing one that was ahead of it, unless that language's parent was tried too, or the reader was shown a direct form of it.
-- A backlog that's listed as above has every field that's missing or outdated in its language.
+- Each item of work really is missing or outdated.
+- Every outdated translation that was shown or passed over is listed as work.
+- So is every missing one that was passed over, unless its language's parent was tried too (fr for fr-CA), or its language is the parent of the one shown (en for en-US).
+- A language's backlog, listed as "Translation work" describes, has every field that's missing or outdated in it.
 - `resolve` always ends, never panics, and fails only for a field that the schema doesn't list.
 
 For every edit of a record (src/record.stet and proved.stet):
-- `set_translation` and `set_blank` succeed exactly when the field has source text, the language isn't the source's, `made_from` isn't empty, nor `set_translation`'s text, and they wouldn't replace a current translation with an outdated one, or one of the present revision with one of another. `set_source` succeeds unless its revision is empty, is one that the field has had for a different text, or is one that only a stored translation of the field has named. `correct_source` succeeds exactly when `set_source` would and the field has source text.
+- A translation or a blank is refused exactly when one of these holds:
+  - The field has no source text, or the language is the source's.
+  - `made_from` is empty, or `set_translation`'s text is.
+  - It would replace an up-to-date translation with an outdated one, or a translation of the present revision with one of another revision.
+- `set_source` is refused exactly when its revision is empty, is one that the field has had for a different text, or is known only from one of the field's stored translations.
+- `correct_source` is refused exactly when `set_source` would be, or the field has no source text.
 - What's accepted is stored as given, and what's refused changes nothing. `remove_translation` removes and returns the one that it's asked for.
 - No edit changes any other translation. Only `set_source` and `correct_source` change a source text, a revision or which revisions are up to date, and only their own field's. Given the present revision, they change nothing.
-- No edit makes a stored translation current, unless the record already had that very text under the revision that it was made from.
-- No edit replaces a current translation, blank or not, with one that isn't, or one of the present revision with one of another.
+- An outdated translation only becomes up to date if its field goes back to the revision that it was made from, with the very text that the record had for that revision.
+- No edit replaces an up-to-date translation, blank or not, with one that isn't.
 - After a correction, a field's up-to-date revisions are exactly those from before and the one that it gave. Until its first correction, and after `set_source` with another revision, only its present revision is up to date.
 - A correction under a new revision changes neither the language that any reader gets for any field, nor which fields are reported as outdated.
-- If a critical field's text is different after any sequence of edits that doesn't correct it, no translation of the revision that it had before is shown, even one that arrives late.
-- Once `set_source` gives a critical field another revision, it only shows translations of that one, or of one that a later edit or correction gave it.
+- If you change a critical field's text, in any number of edits that aren't corrections, no translation of the revision that you started from is shown, even one that arrives late.
+- Once `set_source` gives a critical field another revision, later corrections don't bring its old translations back. It only shows translations of that revision, or of one that you've given the field since.
 
 For `Reader(preferences, fallbacks)`, with any preferences and fallbacks (src/reader.stet and proved.stet):
 - Building the chain ends and never panics, even if fallbacks form a cycle.
 - No tag is over 255 characters, or leads to more than that many parents.
 - The chain has every preference in the reader's order, and no language twice.
-- The rest of it is exactly the fallbacks that those lead to. Each comes after a language that leads to it, and before the reader's next preference.
+- The rest of the chain is exactly the parents and fallbacks that the preferences lead to. Each comes after a language that leads to it, and before the reader's next preference.
 - A group that's up to date in a language that the reader asked for is never shown in one that they put later.
 
 For a matched reader, with any header or list, published languages and fallbacks (src/reader.stet, src/header.stet and proved.stet):
 - Making one always ends, never panics and can't fail.
-- Their chain has only published languages that they didn't refuse. So they're never shown a translation in any other, and no work is listed in one.
+- Their chain has only published languages that they didn't refuse. So they're never shown a translation in any other, and no work is listed in one. They may still get the source text, whatever its language.
 - Every published language among their preferences is in their chain, in their order, and no language is there twice.
 - Given the weights that were read from a header, its preferences, their order and its refusals are exactly as described above.
 
 `Schema` keeps the groups that it's given, and refuses them only if they repeat a name.
 
 ## Where the proofs stop
+- Edits and `Schema(groups)` aren't proved never to panic or hang. Their rules are proved for every call that returns or is refused. That each call does one or the other is only tested.
 - `made_from` is taken on trust. Nothing can tell that a translator worked from some other text.
-- So is a correction, and `corrected` in JSON. Nothing can tell that the meaning changed after all.
-- A record only knows the revisions that it has source text for, and those that its stored translations name. A new text can take any other, such as a draft's, or an old one if you build the record afresh or read it from JSON without `earlier`. A translation of the draft or the old text that's stored after that passes as current.
-- A chain's proofs take parents from `Language.parent`. It's proved to cut the tag short at a hyphen. Which tags have a parent, which hyphen, and that a script is never dropped, are only tested.
+- So is a correction. Nothing can tell that the meaning changed after all. If it did, call `set_source` with another revision, since the same one changes nothing.
+- So is `corrected` in JSON. If you reword a field by editing its JSON, remove its `corrected`, or the old translations pass as up to date.
+- A record only knows the revisions that it has source text for, and those that its stored translations name. So it can't stop you from reusing a draft's revision for a different text, or an old revision once you've built the record afresh or read it from JSON without `earlier`. If a translation of the draft or the old text is stored after that, it passes as up to date.
+- The proofs about chains and work rely on `Language.parent`, which is only proved to cut a tag short at a hyphen. Which tags have a parent, which hyphen, and that a script is never dropped, are only tested.
 - A matched reader's proofs start from the tags and weights that were read. Reading those from the header's text is only tested. So are which tags are kin, and which languages join the chain besides the preferences, and where: fallbacks, kin and those that `*` lets in.
 - All of them assume that memory doesn't run out.
 
