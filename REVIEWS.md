@@ -24,3 +24,32 @@ Each of these does what a ticket, README.md or NOTES.md says, but could hurt a u
 
 ### What's called proved
 README.md said that it's proved exactly when each edit succeeds, and when a schema is refused. Those claims say nothing of a call that panics. In a scratch copy, I made `set_source`, `correct_source` and `Schema` panic on some valid input, and dropped the test for an empty `made_from`. Their claims, and those of `set_translation` and `set_blank`, were all still proved. I saw no panic in the program as it's committed. I found no other sentence there that says more than its claims do.
+
+## 2027-01-08, a second review, at f0a0ca5
+**I found one bug.**
+
+### The bug: asking for French gets a reader English
+- **Input.** The source is en. The warning is "Do not immerse." at 1, with the fr "Ne pas immerger." from 1. I publish en and fr, and give fr-CA the fallbacks `[fr, en]`. The reader's header is an ordinary one, `fr-CA,fr;q=0.9`.
+- **The right answer** is "Ne pas immerger.", in fr, which the header `fr-CA` does get. My fallbacks put French ahead of English, and the reader asked for French and not for English. Nobody put English first.
+- **The program** makes the chain en, fr, and shows "Do not immerse." under every policy, with no work. `Reader.match_preferences` does the same for `[fr-CA, fr]`. `Reader([fr-CA, fr], fallbacks)` shows English too, by the chain fr-CA, en, fr.
+
+The written rules lead to this answer, so the fault is in them as well as in the code. NOTES.md says that a language keeps the place where it was first named, and README.md calls it proved that each fallback comes before the reader's next preference. I count it as a bug because no owner would want the result.
+
+A case that's like it needs only fallbacks. With `[pt]` for gl and `[es, en]` for pt, a reader of `[gl]` gets a record's Spanish. Make gl's list `[pt, es]`, and the chain is gl, pt, en, es, so they get its English source.
+
+### What I tried
+The first review compared the program with a model of its rules. I looked for answers that are wrong whatever the rules say, through a caller that I didn't commit.
+- **Changing one argument,** in 20,000 cases. No answer changed with the spelling of tags, the order of JSON's members, repeated languages, a header in place of a list, or unpublished translations. A matched reader's work was always in a published language's backlog.
+- **Doing the listed work** in those cases. All 73,000 items were accepted, and nobody's language got worse. In 255 cases more work then appeared, each time for a language that another form of it had stood in for, as README.md allows.
+- **Saved records.** JSON that was written by five earlier commits, back to the first that had JSON, still reads. I read 30 odd documents (nulls, escaped or respelled repeats, half a surrogate pair) in six ways, some inside other JSON, and none got past a record's checks.
+- **Two sizes at once.** 100,000 edits of a field with 2,000 languages took 0.1 s. Writing and reading 50,000 records took 0.2 s, and resolving them with a schema of 1,000 fields, 2.4 s. 2,000 tasks that shared a record and a reader agreed. A reader who isn't matched costs the most: 13,000 preferences against 200 fields list 2.6 million items of work, in 0.4 s.
+
+### For the owner to decide
+These go on from the first review's nine. Each does what a ticket, README.md or NOTES.md says. The source is en unless it's given.
+
+10. **One region's blank hides a critical warning from another.** Publish es-ES and then es-MX, blank the warning in es-ES, and translate it in es-MX. `es-AR` gets "", with no work. So does `es-MX` while its own is missing, though that's listed. Should a critical field's blank reach kin?
+11. **A draft's translation is shown before its source is.** An offer is "Free delivery" at 1, with "Moitié prix" stored from a draft numbered 2. Under `:prefer_current` and `:allow_outdated`, [fr] is offered half price, marked as outdated. Should a revision that the field has never had be passed over under every policy?
+12. **Kin come ahead of my own fallbacks.** Publish en, pt-PT and pt-BR, and give pt-PT the fallbacks `[en]`. A matched reader of `pt-PT` tries pt-PT, pt-BR, en, and gets Brazilian text, where a plain one gets English. Should an entry keep kin out, or behind it?
+13. **A Chinese reader gets another region, though theirs is published.** With zh-HK and then zh-TW, `zh-Hant-TW` gets Hong Kong's text. With zh-Hant-TW and then zh-Hant-HK, `zh-HK` gets Taiwan's. Should kin of the same region go first?
+14. **A reader gets the other Chinese script, and no work is listed.** With zh and zh-TW published and only zh translated, `zh-TW,zh;q=0.9` gets zh. With a zh-TW source and nothing in zh, `zh-CN,zh;q=0.9` gets zh-TW. Only the backlog shows the gap. Should a language that isn't kin stand in?
+15. **A Serbian reader gets no Serbian.** With sr-Cyrl and sr-Latn published and translated, `sr-RS,sr;q=0.9` gets English and no work. Should README.md advise a fallback from sr?
