@@ -27,7 +27,8 @@ pub fn linked_fields_share_a_language(
   )
 }
 
-// What's shown is the source text, or a translation of it or of a text that it only corrects.
+// A critical field shows the source text, or a translation that was made from it. Under the default
+// policy, any other field may also show a translation of a text that the source only corrects.
 pub fn critical_fields_are_current(
   record: Record,
   schema: Schema,
@@ -44,7 +45,12 @@ pub fn critical_fields_are_current(
             and record.fields.get(field.name) is some(entry) {
           shown = resolved.values[field.name]
           if entry.translations.get(resolved.languages[field.name]) is some(translation) {
-            shown == translation.text and record.counts(field.name, translation.made_from)
+            shown == translation.text
+              and if field.is_critical {
+                translation.made_from == entry.revision
+              } else {
+                record.counts(field.name, translation.made_from)
+              }
           } else {
             shown == entry.text
           }
@@ -62,8 +68,8 @@ pub type Edit =
   | removal(field: Text, language: Language)
 
 // A translator works from the record as it's `seen`. If a critical field's text is different after
-// any edits that don't correct it, then nothing that they made from it is shown, whenever it was
-// stored.
+// any edits, then nothing that they made from it is shown, whenever it was stored. Under the
+// default policy, that goes for any other field too, unless one of the edits corrects it.
 pub fn changed_text_retires_its_translations(
   seen: Record,
   edits: [Edit],
@@ -89,10 +95,9 @@ pub fn changed_text_retires_its_translations(
   proof_only(
     every group in schema.groups {
       every field in group {
-        if (field.is_critical or policy == :skip_outdated)
+        if (field.is_critical or (policy == :skip_outdated and not corrects(edits, field.name)))
             and seen.fields.get(field.name) is some(was)
-            and record.fields[field.name].text != was.text
-            and not corrects(edits, field.name) {
+            and record.fields[field.name].text != was.text {
           record.translation(field.name, languages[field.name])?.made_from != was.revision
         }
       }
