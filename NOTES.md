@@ -1,11 +1,11 @@
 # Notes
 
 ## Open questions
-- Should a correction keep a critical field's translations too? The ticket makes no exception, and says that they count as up to date, so for now it does, and rule 2 takes "outdated" in that sense. But a warning whose meaning changes in what's wrongly called a correction then keeps its old translations.
+None.
 
 ## Rules that must always hold
 1. Fields that I linked always come from one language.
-2. A critical field never shows a translation of outdated text, not even a blank one, whatever the policy. So a record never accepts two source texts for one revision of a field.
+2. A critical field never shows a translation that was made from any revision but its present one, not even a blank one, whatever the policy and whatever was corrected. So a record never accepts two source texts for one revision of a field.
 3. A translation that I left blank on purpose is shown as blank wherever a text in its place would be shown. One that's missing sends the reader on to their next language.
 4. A reader gets the first language in their chain that the rules allow, and the source text if there's none.
 5. Every field of my record comes back, with the very text that I gave for the language that it's said to be in.
@@ -17,7 +17,7 @@
 11. A matched reader is never shown a translation in a language that I don't publish, or that they refused.
 12. Every published language among a matched reader's preferences is in their chain, once, in their order, whatever the fallbacks.
 13. Any header at all gives a reader.
-14. A translation that's up to date, blank or not, stays so through any number of corrections. After an ordinary edit to another revision, only those of that very revision are.
+14. A translation that's up to date, blank or not, stays so through any number of corrections, unless its field is critical. After an ordinary edit to another revision, only those of that very revision are.
 15. A correction never revives an outdated translation, unless that was made from the very text that the correction gives.
 16. A record that I've never corrected behaves, and is written as JSON, as if there were no corrections.
 
@@ -38,6 +38,7 @@
 - The source language is used at its own place in the chain, ahead of languages that the reader likes less.
 - A language keeps the place where it was first named: `[de-CH, fr, de]` tries fr before de.
 - Linked fields need the very same tag, so a group isn't split between fr-CA and fr.
+- Edits treat a critical field like any other. So its translation of a corrected revision is outdated for readers, but is still protected as one that's up to date.
 - A critical field doesn't make the rest of its group critical.
 - Only a tag's shape is checked. Old and new codes for one language, such as iw and he, are different unless a fallback joins them.
 - For kinship, a tag's script is its first subtag of four characters that begins with a letter, after the language and before any extension. So zh-yue-Hant names one, and de-1996 and en-u-ca-thai don't.

@@ -58,7 +58,7 @@ The title is German because French lacks its subtitle, the offer is blank in Fre
 | `Reader.match_preferences(preferences, published, fallbacks)` | The same, from a list of languages. |
 | `Record(language)` | Starts a record whose source text is in that language. |
 | `record.set_source`, `set_translation`, `set_blank` | Add or replace a text, or fail with `RecordError`. |
-| `record.correct_source` | Changes a source text and keeps its translations up to date, or fails with `RecordError`. |
+| `record.correct_source` | Changes a source text and, unless the field is critical, keeps its translations up to date. It can fail with `RecordError`. |
 | `record.translation`, `remove_translation` | Get or remove a field's translation in one language. |
 | `resolve(record, schema, reader, policy)` | Returns `values`, their `languages`, the set of fields shown `outdated`, and `work`. It fails with `UnknownField` if the record has a field that the schema doesn't list. `policy` is optional. |
 
@@ -161,7 +161,8 @@ Steel kettle
 ```
 This program is demo/typo.stet.
 
-- Translations that were up to date, blank or not, still are. Readers get them, and they're neither reported as outdated nor listed as work. Each keeps its `made_from`. **That goes for critical fields too, so use `set_source` if the meaning may have changed.**
+- Translations that were up to date, blank or not, still are. Readers get them, and they're neither reported as outdated nor listed as work. Each keeps its `made_from`. So use `set_source` if the meaning may have changed.
+- **A critical field only uses translations of its present revision, whatever was corrected.** Any other, blank or not, is outdated for readers, linked groups, work and backlogs. Being critical doesn't affect which edits are accepted.
 - Corrections add up. If you correct revision 2 to 3, and then to 4, a translation made from any of the three is up to date, even one that you store afterwards.
 - A translation that was outdated stays so, unless the correction goes back to the text and revision that it was made from.
 - `set_source` with another revision ends all this, even with one of those three. Only translations of that very revision are then up to date.
@@ -190,16 +191,16 @@ From a correction until `set_source` gives it another revision, a field also has
 ## What's proved
 For every record, schema, chain and policy (multilingual.stet and proved.stet):
 - Linked fields come from one language.
-- A critical field shows its source text or a translation that's up to date: one of the present revision, or of one that corrections have kept. Under `:skip_outdated`, so does every field.
+- A critical field shows its source text or a translation of its present revision. Under `:skip_outdated`, any other field shows one of those, or a translation that corrections have kept.
 - Each group gets the first language in the chain that the policy allows, or else the source. A blank counts as a translation, and a missing one doesn't.
 - The result has exactly the record's fields, each with the record's text for the language reported, and `outdated` names exactly the outdated ones.
-- Each item of work really is missing or outdated.
+- Each item of work really is missing or outdated, and is critical exactly if its field is.
 - Every outdated translation that was shown or passed over is listed as work.
 - So is every missing one that was passed over, unless its language's parent was tried too (fr for fr-CA), or its language is the parent of the one shown (en for en-US).
 - A language's backlog, listed as "Translation work" describes, has every field that's missing or outdated in it.
 - `resolve` always ends, never panics, and fails only for a field that the schema doesn't list.
 
-For every edit of a record (src/record.stet and proved.stet):
+For every edit of a record (src/record.stet and proved.stet), where "up to date" is as for a field that isn't critical:
 - A translation or a blank is refused exactly when one of these holds:
   - The field has no source text, or the language is the source's.
   - `made_from` is empty, or `set_translation`'s text is.
@@ -211,8 +212,8 @@ For every edit of a record (src/record.stet and proved.stet):
 - An outdated translation only becomes up to date if its field goes back to the revision that it was made from, with the very text that the record had for that revision.
 - No edit replaces an up-to-date translation, blank or not, with one that isn't.
 - After a correction, a field's up-to-date revisions are exactly those from before and the one that it gave. Until its first correction, and after `set_source` with another revision, only its present revision is up to date.
-- A correction under a new revision changes neither the language that any reader gets for any field, nor which fields are reported as outdated.
-- If you change a critical field's text, in any number of edits that aren't corrections, no translation of the revision that you started from is shown, even one that arrives late.
+- A correction under a new revision changes neither the language that any reader gets for any field, nor which fields are reported as outdated. If the corrected field is critical, that holds outside its group.
+- If you change a critical field's text, in any number of edits or corrections, no translation of the revision that you started from is shown, even one that arrives late.
 - Once `set_source` gives a critical field another revision, later corrections don't bring its old translations back. It only shows translations of that revision, or of one that you've given the field since.
 
 For `Reader(preferences, fallbacks)`, with any preferences and fallbacks (src/reader.stet and proved.stet):
@@ -243,7 +244,7 @@ For a matched reader, with any header or list, published languages and fallbacks
 A record that's read from JSON is checked at run time. It's refused if it has a field without its `text` or `revision`, an empty revision, a translation into its source language, one that isn't clearly a text or a blank, or two texts for one revision.
 
 ## What's only tested
-Reading tags and what their errors say, which policy is the default, the order among the fallbacks that follow one preference, whether a missing translation is listed when another form of its language could stand in, that no work is listed twice, an item's `is_critical`, the order of fields and of work, which reason a refusal gives, and reading and writing JSON.
+Reading tags and what their errors say, which policy is the default, the order among the fallbacks that follow one preference, whether a missing translation is listed when another form of its language could stand in, that no work is listed twice, the order of fields and of work, which reason a refusal gives, and reading and writing JSON.
 
 Three plain models check generated cases: tests/model.tests has chains and `resolve`, with fallbacks and tags of up to three subtags, tests/matching_model.tests has headers and matched chains, and tests/edits.tests has sequences of edits and corrections.
 

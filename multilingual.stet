@@ -74,16 +74,17 @@ pub fn resolve(
   claim if succeeds {
     every name, language in result.languages {
       rules.says(record, name, language, result.values[name])
-        and result.outdated.has(name) == rules.is_outdated(record, name, language)
     }
   }
 
-  // Each field is in the best language that the reader's chain and the policy allow for its group.
+  // Each field is in the best language that the reader's chain and the policy allow for its group,
+  // and is reported as outdated exactly if it is.
   claim if succeeds {
     every group in schema.groups {
       every field in group {
         if result.languages.get(field.name) is some(language) {
           rules.is_best(record, group, reader.chain, policy, language)
+            and result.outdated.has(field.name) == rules.is_outdated(record, field, language)
         }
       }
     }
@@ -92,7 +93,8 @@ pub fn resolve(
   // All the work is real, and nothing that this reader lacked is left out.
   claim if succeeds {
     every item in result.work {
-      rules.is_needed(record, item) and reader.chain.has(item.language)
+      reader.chain.has(item.language)
+        and any group in schema.groups { rules.is_needed(record, group, item) }
     }
   }
 
@@ -100,7 +102,7 @@ pub fn resolve(
     every group in schema.groups {
       every field in group {
         if result.languages.get(field.name) is some(language) {
-          rules.lists_work(result.work, record, field.name, reader, language)
+          rules.lists_work(result.work, record, field, reader, language)
         }
       }
     }
@@ -120,7 +122,8 @@ pub fn resolve(
 
     invariant every done: Text {
       outdated.has(done)
-        == (language_of.get(done) is some(language) and rules.is_outdated(record, done, language))
+        == (language_of.get(done) is some(language)
+          and rules.is_outdated(record, Field { name: done }, language))
     }
 
     language = chosen[schema.group_of.get(name) else fail UnknownField { name }]
@@ -130,6 +133,8 @@ pub fn resolve(
     } else {
       translation = entry.translations[language]
       values[name] = translation.text
+
+      // A critical field's language was chosen to be up to date, so it needs no stricter test here.
       if entry.is_outdated(translation) { outdated.add(name) }
     }
   }

@@ -161,7 +161,8 @@ spec fn gives(edits: [Edit], name: Text, wanted: Text) -> Bool {
 }
 
 // A correction under a new revision moves no reader to another language, for any field, and changes
-// nothing about what's reported as outdated.
+// nothing about what's reported as outdated. If the field is critical, that goes for the other
+// groups.
 pub fn correction_keeps_every_language(
   before: Record,
   name: Text,
@@ -179,18 +180,14 @@ pub fn correction_keeps_every_language(
 
   var record = copy before
   record.correct_source(name, text, revision)
-  prove every field: Text {
-    every language: Language {
-      rules.is_outdated(record, field, language) == rules.is_outdated(before, field, language)
-        and rules.is_missing(record, field, language) == rules.is_missing(before, field, language)
-    }
-  }
+  critical = Field { name, is_critical: true }
+  prove every field: Field { field == critical or lacks_the_same(before, record, field) }
 
   was = resolve(before, schema, reader, policy)
   page = resolve(record, schema, reader, policy)
   prove every group in schema.groups {
     every language: Language {
-      if rules.is_best(record, group, reader.chain, policy, language) {
+      if not group.has(critical) and rules.is_best(record, group, reader.chain, policy, language) {
         rules.is_best(before, group, reader.chain, policy, language)
       }
     }
@@ -200,7 +197,7 @@ pub fn correction_keeps_every_language(
 
   proof_only(
     every group in schema.groups {
-      every field in group {
+      group.has(critical) or every field in group {
         page.languages.get(field.name) == was.languages.get(field.name)
           and page.outdated.has(field.name) == was.outdated.has(field.name)
       }
@@ -208,15 +205,17 @@ pub fn correction_keeps_every_language(
   )
 }
 
+spec fn lacks_the_same(a: Record, b: Record, field: Field) -> Bool {
+  every language: Language {
+    rules.is_outdated(a, field, language) == rules.is_outdated(b, field, language)
+      and rules.is_missing(a, field.name, language) == rules.is_missing(b, field.name, language)
+  }
+}
+
 // The best language depends only on which translations are missing or outdated.
 proof fn same_best(a: Record, b: Record, group: [Field], chain: [Language], policy: Policy) {
   require a.language == b.language
-  require every name: Text {
-    every language: Language {
-      rules.is_outdated(a, name, language) == rules.is_outdated(b, name, language)
-        and rules.is_missing(a, name, language) == rules.is_missing(b, name, language)
-    }
-  }
+  require every field in group { lacks_the_same(a, b, field) }
 
   claim every language: Language {
     rules.is_best(a, group, chain, policy, language)
@@ -253,7 +252,7 @@ pub fn blanks_stay_blank(
   proof_only(
     every group in schema.groups {
       if reader.chain.first() is some(first)
-          and every field in group { record.is_current(field.name, first) } {
+          and every field in group { rules.is_current(record, field, first) } {
         every field in group {
           if record.fields[field.name].translations[first].is_blank {
             values[field.name].is_empty()
@@ -282,7 +281,7 @@ pub fn readers_order_is_kept(
       every at, wanted in preferences {
         if every field in group {
           if record.fields.has(field.name) and wanted != record.language {
-            record.is_current(field.name, wanted)
+            rules.is_current(record, field, wanted)
           }
         } {
           every field in group {
@@ -353,11 +352,13 @@ pub fn backlog_is_whole(
   prove reader.standalone.has(language)
   work = resolve(record, schema, reader, policy).work
   proof_only(
-    every name,
-    _ in record.fields {
-      language == record.language
-        or record.is_current(name, language)
-        or any item in work { item.field == name and item.language == language }
-    },
+    every group in schema.groups {
+      every field in group {
+        if record.fields.has(field.name) and language != record.language {
+          rules.is_current(record, field, language)
+            or any item in work { item.field == field.name and item.language == language }
+        }
+      }
+    }
   )
 }

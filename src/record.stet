@@ -25,8 +25,10 @@ pub data Entry {
   corrected: Set<Revision>? = none,
 }
 
-pub fn Entry.is_outdated(self, translation: Translation) -> Bool {
-  not @counts(translation.made_from)
+// Corrections keep none of a critical field's translations. Only a schema says which fields are
+// critical, so a record's edits treat them all as if they weren't.
+pub fn Entry.is_outdated(self, translation: Translation, is_critical: Bool = false) -> Bool {
+  if is_critical { translation.made_from != @revision } else { not @counts(translation.made_from) }
 }
 
 // Whether a translation that's made from this revision is up to date.
@@ -194,8 +196,8 @@ pub fn Record.set_source(edit self, field: Str, text: Str, revision: Str) fails 
 }
 
 // Changes a field's source text without changing its meaning, so translations that were up to date
-// still are, until `set_source` gives it another revision. It's refused whenever `set_source` would
-// be, and also if the field has no source text yet.
+// still are, until `set_source` gives it another revision. That doesn't go for a critical field.
+// It's refused whenever `set_source` would be, and also if the field has no source text yet.
 pub fn Record.correct_source(edit self, field: Str, text: Str, revision: Str) fails RecordError {
   claim succeeds
     == ((old self).fields.has(field) and (old self).can_set_source(field, text, revision))

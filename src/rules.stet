@@ -21,10 +21,16 @@ pub spec fn is_missing(record: Record, name: Text, language: Language) -> Bool {
   language != record.language and not entry.translations.has(language)
 }
 
-pub spec fn is_outdated(record: Record, name: Text, language: Language) -> Bool {
-  entry = record.fields.get(name) else return false
-  entry.translations.get(language) is some(translation)
-    and not record.counts(name, translation.made_from)
+pub spec fn is_outdated(record: Record, field: Field, language: Language) -> Bool {
+  entry = record.fields.get(field.name) else return false
+  translation = entry.translations.get(language) else return false
+  translation.made_from != entry.revision
+    and (field.is_critical or not record.counts(field.name, translation.made_from))
+}
+
+// Whether a field has a translation in a language, blank or not, that's up to date for readers.
+pub spec fn is_current(record: Record, field: Field, language: Language) -> Bool {
+  record.translation(field.name, language) is not none and not is_outdated(record, field, language)
 }
 
 pub spec fn is_usable(
@@ -35,7 +41,7 @@ pub spec fn is_usable(
 ) -> Bool {
   every field in group {
     not is_missing(record, field.name, language)
-      and if is_outdated(record, field.name, language) { allows_outdated and not field.is_critical }
+      and if is_outdated(record, field, language) { allows_outdated and not field.is_critical }
   }
 }
 
@@ -59,11 +65,15 @@ pub spec fn is_best(
   }
 }
 
-pub spec fn is_needed(record: Record, item: Work) -> Bool {
-  record.fields.get(item.field)?.revision == item.revision and match item.need {
-    :missing => is_missing(record, item.field, item.language)
-    :outdated => is_outdated(record, item.field, item.language)
-  }
+// Whether an item is work that one of this group's fields really needs.
+pub spec fn is_needed(record: Record, group: [Field], item: Work) -> Bool {
+  field = Field { name: item.field, is_critical: item.is_critical }
+  group.has(field)
+    and record.fields.get(item.field)?.revision == item.revision
+    and match item.need {
+      :missing => is_missing(record, item.field, item.language)
+      :outdated => is_outdated(record, field, item.language)
+    }
 }
 
 pub spec fn is_listed(work: [Work], name: Text, language: Language) -> Bool {
@@ -85,24 +95,24 @@ spec fn has_stand_in(reader: Reader, shown: Language, language: Language) -> Boo
 // Whether a field's translation in a language has to be on the list of work.
 pub spec fn is_owed(
   record: Record,
-  name: Text,
+  field: Field,
   reader: Reader,
   shown: Language,
   language: Language,
 ) -> Bool {
   if not is_tried(reader.chain, shown, language) { return false }
-  is_outdated(record, name, language)
-    or (is_missing(record, name, language) and not has_stand_in(reader, shown, language))
+  is_outdated(record, field, language)
+    or (is_missing(record, field.name, language) and not has_stand_in(reader, shown, language))
 }
 
 pub spec fn lists_work(
   work: [Work],
   record: Record,
-  name: Text,
+  field: Field,
   reader: Reader,
   shown: Language,
 ) -> Bool {
   every language in reader.chain {
-    if is_owed(record, name, reader, shown, language) { is_listed(work, name, language) }
+    if is_owed(record, field, reader, shown, language) { is_listed(work, field.name, language) }
   }
 }

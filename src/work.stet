@@ -19,9 +19,12 @@ pub fn list_work(
   chosen: [Language],
 ) -> List<Work> {
   require chosen.size == groups.size
-  claim every item in result { is_needed(record, item) and reader.chain.has(item.language) }
+  claim every item in result {
+    reader.chain.has(item.language) and any group in groups { is_needed(record, group, item) }
+  }
+
   claim every at, group in groups {
-    every field in group { lists_work(result, record, field.name, reader, chosen[at]) }
+    every field in group { lists_work(result, record, field, reader, chosen[at]) }
   }
 
   var work = List<Work>()
@@ -42,17 +45,17 @@ fn add_work(
 ) {
   claim work.size >= old work.size and work[..old work.size] == old work
   claim every item in work[old work.size..] {
-    is_needed(record, item) and reader.chain.has(item.language)
+    is_needed(record, group, item) and reader.chain.has(item.language)
   }
 
-  claim every field in group { lists_work(work, record, field.name, reader, chosen) }
+  claim every field in group { lists_work(work, record, field, reader, chosen) }
 
   tried = if reader.chain.find(chosen) is some(at) { at + 1 } else { reader.chain.size }
   parent_of_chosen = chosen.parent()
   for at, language in reader.chain[..tried] {
     invariant every field in group {
       every done in reader.chain[..at] {
-        if is_owed(record, field.name, reader, chosen, done) { is_listed(work, field.name, done) }
+        if is_owed(record, field, reader, chosen, done) { is_listed(work, field.name, done) }
       }
     }
 
@@ -72,14 +75,12 @@ fn add_work(
     for next, field in group {
       invariant every each in group {
         every done in reader.chain[..at] {
-          if is_owed(record, each.name, reader, chosen, done) { is_listed(work, each.name, done) }
+          if is_owed(record, each, reader, chosen, done) { is_listed(work, each.name, done) }
         }
       }
 
       invariant every done in group[..next] {
-        if is_owed(record, done.name, reader, chosen, language) {
-          is_listed(work, done.name, language)
-        }
+        if is_owed(record, done, reader, chosen, language) { is_listed(work, done.name, language) }
       }
 
       if work_for(record, field, language) is some(item) { work.push(item) }
@@ -97,7 +98,11 @@ fn work_for(record: Record, field: Field, language: Language) -> Work? {
   entry = try record.fields.get(field.name)
   need: Need = match entry.translations.get(language) {
     none => :missing
-    some(translation) => if entry.is_outdated(translation) { :outdated } else { return none }
+    some(translation) => if entry.is_outdated(translation, field.is_critical) {
+      :outdated
+    } else {
+      return none
+    }
   }
 
   Work {

@@ -67,9 +67,10 @@ test "a blank stays blank through a correction" {
   expect page(record, "fr de") == all_french
 }
 
-test "a critical field keeps what was up to date, and still shows nothing that wasn't" {
+test "a critical field keeps no translation through a correction" {
   policy = each(Policy.all)
-  expect page(kettle(), "fr", policy, is_critical: true) == all_french
+  expect page(kettle(), "fr", policy, is_critical: true)
+    == ["en: Kettle", "en: Fast", "fr: ", "to do: title outdated fr 3"]
   expect page(kettle(), "de", policy, is_critical: true)
     == ["en: Kettle", "en: Fast", "de: Gratis", "to do: title outdated de 3"]
 }

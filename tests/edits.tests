@@ -2,7 +2,9 @@
 // model is just the list of the edits that it accepted.
 
 import json
-import multilingual { Field, Language, Reader, Record, RecordError, Refusal, Schema, resolve }
+import multilingual {
+  Field, Language, Reader, Record, RecordError, Refusal, Resolved, Schema, resolve,
+}
 
 // There are few of each, so that edits often meet. The source is in en.
 type Name = title | warning
@@ -106,12 +108,13 @@ fn Model.names(self) -> List<Name> {
   names
 }
 
-// The text and the language that a reader of fr and then de should get.
-fn Model.shown(self, name: Name, allows_outdated: Bool) -> (Text, Text)? {
+// The text and the language that a reader of fr and then de should get, if only translations of
+// these revisions may be shown.
+fn Model.shown(self, name: Name, usable: [Stamp]) -> (Text, Text)? {
   (source, _) = try @source(name)
   for tongue in [Tongue.fr, :de] {
     (words, made_from) = @translation(name, tongue) else continue
-    if @counting(name).has(made_from) or allows_outdated { return (words.spelling, tongue.name) }
+    if usable.has(made_from) { return (words.spelling, tongue.name) }
   }
 
   (source.spelling, "en")
@@ -135,12 +138,24 @@ fn Model.expect_same(self, record: Record) {
     }
   }
 
-  schema = Schema([[Field { name: "title" }], [Field { name: "warning", is_critical: true }]])
-  page = resolve(record, schema, Reader([Language("fr"), Language("de")]), :allow_outdated)
+  lenient = resolve(record, critical_warning, reader, :allow_outdated)
+  usual = resolve(record, nothing_critical, reader)
   for name in @names() {
-    expect @shown(name, allows_outdated: name != :warning)
-      == (copy page.values[name.name], copy page.languages[name.name].tag)
+    counting = @counting(name)
+    usable = if name == :warning { counting.last_items(1) } else { Stamp.all[..] }
+    expect @shown(name, usable) == shown_in(lenient, name)
+    expect @shown(name, counting) == shown_in(usual, name)
   }
+}
+
+const reader = Reader([Language("fr"), Language("de")])
+const nothing_critical = Schema([[Field { name: "title" }], [Field { name: "warning" }]])
+
+const critical_warning =
+  Schema([[Field { name: "title" }], [Field { name: "warning", is_critical: true }]])
+
+fn shown_in(page: Resolved, name: Name) -> (Text, Text) {
+  (page.values[name.name], page.languages[name.name].tag)
 }
 
 fn apply(edit record: Record, change: Edit) {

@@ -16,7 +16,7 @@ table Tongue | tag: Str     | parent: Str? {
 type State = missing | current | outdated | blank | outdated_blank
 
 // A field has a state for each Tongue. The one for the source language is ignored. A field may
-// be corrected after it's translated, which leaves its states as they were.
+// be corrected after it's translated, which leaves its states as they were unless it's critical.
 data Column { is_critical: Bool, is_absent: Bool, states: [State; 7], is_corrected: Bool = false }
 
 data World {
@@ -28,7 +28,13 @@ data World {
 }
 
 fn World.state(self, column: Column, tongue: Tongue) -> State {
-  if column.is_absent or tongue == @source { :current } else { column.states[Int(tongue)] }
+  if column.is_absent or tongue == @source { return :current }
+  stored = column.states[Int(tongue)]
+  match stored {
+    :current if column.is_critical and column.is_corrected => :outdated
+    :blank if column.is_critical and column.is_corrected => :outdated_blank
+    else => stored
+  }
 }
 
 fn is_old(state: State) -> Bool { state is :outdated | :outdated_blank }
@@ -94,7 +100,7 @@ fn World.record(self) -> Record {
       text = if column.is_corrected { "typo" } else { "{name} {@source}" }
       record.set_source(name, text, revision: translated)
       for tongue in Tongue.all.filter(tongue => tongue != @source) {
-        state = @state(column, tongue)
+        state = column.states[Int(tongue)]
         language = Language(tongue.tag)
         made_from = if is_old(state) { "{name} old" } else { translated }
         match state {
