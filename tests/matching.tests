@@ -2,13 +2,13 @@ import multilingual { Fallbacks, Language, Reader }
 
 const usual = "en-US fr-FR de-DE es-ES es-MX pt-BR zh-Hans zh-Hant"
 
-fn languages(tags: Str) -> List<Language> { tags.words().list().map(tag => Language(tag)) }
+pub fn languages(tags: Str) -> List<Language> { tags.words().list().map(tag => Language(tag)) }
 
-fn fallbacks_of(rules: [(Str, Str)]) -> Fallbacks {
+pub fn fallbacks_of(rules: [(Str, Str)]) -> Fallbacks {
   Map.of(rules, ((tag, listed)) => (Language(tag), languages(listed)))
 }
 
-fn chain_of(reader: Reader) -> Text { reader.chain.map(language => language.tag).join(" ") }
+pub fn chain_of(reader: Reader) -> Text { reader.chain.map(language => language.tag).join(" ") }
 
 fn for_list(preferences: Str, rules: [(Str, Str)] = [], published: Str = usual) -> Text {
   chain_of(

@@ -1,7 +1,9 @@
 // A critical warning and its French translation.
 
 import json
-import multilingual { Field, Language, Policy, Reader, Record, Resolved, Schema, Work, resolve }
+import multilingual {
+  Fallbacks, Field, Language, Policy, Reader, Record, Resolved, Schema, Work, resolve,
+}
 
 const french = Language("fr")
 const warning = Field { name: "warning", is_critical: true }
@@ -61,4 +63,15 @@ test "a corrected warning holds its group back until it's translated again" {
   after = resolve(record, schema, Reader([french]))
   expect shown(after) == ["fr: 1 l maximum", "fr: Bouilloire"]
   expect after.work.is_empty()
+}
+
+test "asking for French as well as Canadian French still gets French" {
+  english = Language("en")
+  fallbacks: Fallbacks = Map.of_pairs([(Language("fr-CA"), [french, english])])
+  reader = Reader.match_header(each("fr-CA", "fr-CA,fr;q=0.9"), [english, french], fallbacks)
+  expect reader.chain == [french, english]
+
+  page = resolve(kettle(), Schema([[warning]]), reader)
+  expect shown(page) == ["fr: 2 l maximum"]
+  expect page.work.is_empty()
 }
