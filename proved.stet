@@ -3,6 +3,7 @@
 
 import ./multilingual { Fallbacks, Field, Language, Policy, Reader, Record, Schema, resolve }
 import ./src/header { Header }
+import ./src/reader { is_ahead }
 import ./src/rules
 
 pub fn linked_fields_share_a_language(
@@ -294,6 +295,25 @@ pub fn readers_order_is_kept(
       }
     }
   )
+}
+
+// A fallback only goes ahead of a language that the reader asked for if an earlier preference,
+// asked for alone, would have it ahead of that language, or without that language.
+pub proof fn no_fallback_jumps_ahead(
+  preferences: [Language],
+  fallbacks: Fallbacks,
+  fallback: Language,
+  wanted: Language,
+) {
+  require preferences.has(wanted) and not preferences.has(fallback)
+  require is_ahead(Reader(preferences, fallbacks).chain, fallback, wanted)
+
+  claim any earlier in preferences {
+    alone = Reader([earlier], fallbacks).chain
+    is_ahead(preferences, earlier, wanted)
+      and alone.has(fallback)
+      and not is_ahead(alone, wanted, fallback)
+  }
 }
 
 // Whatever a matched reader is shown is the source text, or is in a published language that they
