@@ -20,6 +20,7 @@ None.
 14. A translation that's up to date, blank or not, stays so through any number of corrections, unless its field is critical. After an ordinary edit to another revision, only those of that very revision are.
 15. A correction never revives an outdated translation, unless that was made from the very text that the correction gives.
 16. A record that I've never corrected behaves, and is written as JSON, as if there were no corrections.
+17. A fallback only goes ahead of a language that the reader asked for if an earlier preference's own chain has it ahead of that language, or without that language.
 
 ## Decided by the owner
 - A blank that's outdated, or whose group is incomplete, is passed over like any translation. So an offer that was blanked for French readers comes back in English once its source is edited, unless the edit is a correction.
@@ -36,7 +37,7 @@ None.
 - A correction that gives an earlier text under a new revision doesn't revive that text's translations.
 - A schema's field that a record doesn't have is left out of the result, even if it's critical, and doesn't hold back its group.
 - The source language is used at its own place in the chain, ahead of languages that the reader likes less.
-- A language keeps the place where it was first named: `[de-CH, fr, de]` tries fr before de.
+- A preference keeps the place where the reader first put it: `[de-CH, fr, de]` and `[fr, de, fr]` both try fr before de.
 - Linked fields need the very same tag, so a group isn't split between fr-CA and fr.
 - Edits treat a critical field like any other. So its translation of a corrected revision is outdated for readers, but is still protected as one that's up to date.
 - A critical field doesn't make the rest of its group critical.

@@ -73,6 +73,13 @@ fallbacks[Language("zh-TW")] = [Language("zh-Hant")]
 reader = Reader([Language("pt-PT"), Language("zh-TW")], fallbacks)  // pt-PT, pt, pt-BR, zh-TW, zh-Hant
 ```
 
+A preference's *own chain* is the one that it would have alone. In it, each language is followed by its fallbacks and theirs, and keeps the place where it was first named. Several preferences stay in the reader's order, and their own chains are merged:
+- Each fallback waits for every preference that's ahead of it in the own chain. It goes after whichever of those the reader put last, and before their next. So with `[fr, en]` for fr-CA, `[fr-CA, de, fr]` tries fr-CA, de, fr and en.
+- Several at one place keep the order of their own chains, the earlier preference's first.
+- A fallback with several places keeps the earliest.
+
+**Where your own lists overlap, you may have to name the whole order in the first.** With `[pt, es]` for gl and `[es, en]` for pt, gl's chain is gl, pt, en, es. To have es ahead of en, give gl `[pt, es, en]`.
+
 ## Matching a browser's languages
 A *matched* reader is made from an Accept-Language header's value, or a list of preferences, and the languages that you publish. List those best first, and include your source languages. Repeats are ignored.
 ```stet

@@ -4,6 +4,7 @@ pub module
 
 import json { Json }
 import ./src/choice
+import ./src/fallbacks
 import ./src/language as languages
 import ./src/reader as readers
 import ./src/record as records
@@ -13,7 +14,7 @@ import ./src/work as works
 
 pub type Language = languages.Language
 pub type InvalidLanguage = languages.InvalidLanguage
-pub type Fallbacks = readers.Fallbacks
+pub type Fallbacks = fallbacks.Fallbacks
 pub type Reader = readers.Reader
 pub type Record = records.Record
 pub type Entry = records.Entry

@@ -2,8 +2,8 @@
 // is only here for its proofs, and the package's users can't import it.
 
 import ./multilingual { Fallbacks, Field, Language, Policy, Reader, Record, Schema, resolve }
+import ./src/chain { is_ahead }
 import ./src/header { Header }
-import ./src/reader { is_ahead }
 import ./src/rules
 
 pub fn linked_fields_share_a_language(

@@ -1,7 +1,9 @@
 // Matches what a reader asked for to the languages that are published.
 
+import ./chain { keeps_order }
+import ./fallbacks { Fallbacks }
 import ./language { Family, Language }
-import ./reader { Fallbacks, Reader, keeps_order }
+import ./reader { Reader }
 
 // Returns a matched reader's chain, which has only languages that are `offered`. With
 // `accepts_any`, those that the preferences don't lead to go last.

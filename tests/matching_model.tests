@@ -2,6 +2,7 @@
 // calls nothing of the package's.
 
 import multilingual { Fallbacks, Language, Reader }
+import ./merging { merged }
 
 // Two tags are kin if they have the same `kin`. `next` is where a tag leads if it has no entry.
 table Tongue | tag: Str     | kin: Str    | next: Str? {
@@ -60,6 +61,11 @@ fn World.is_refused(self, tongue: Tongue) -> Bool {
   false
 }
 
+fn World.own_chain(self, preference: Tongue) -> List<Tongue> {
+  var named = Set<Tongue>()
+  @expand([preference], edit named)
+}
+
 fn World.expand(self, listed: [Tongue], edit named: Set<Tongue>) -> List<Tongue> {
   var fresh = List<Tongue>(), chain = List<Tongue>()
   for tongue in listed {
@@ -85,8 +91,8 @@ fn World.goes_after(self, tongue: Tongue, first: [Tongue]) -> Tongue? {
 }
 
 fn World.chain(self) -> List<Tongue> {
-  var named = Set<Tongue>(), chain = List<Tongue>()
-  first = @expand(@preferences(), edit named)
+  first = merged(@preferences().map(tongue => @own_chain(tongue)))
+  var chain = List<Tongue>()
   for tongue in first {
     chain.push(tongue)
     for other in @published {

@@ -2,6 +2,7 @@
 // package's. Where the package searches, the model ranks every language and takes the best.
 
 import multilingual { Fallbacks, Field, Language, Policy, Reader, Record, Schema, resolve }
+import ./merging { merged }
 
 table Tongue | tag: Str     | parent: Str? {
   en         | "en"         | none
@@ -40,8 +41,12 @@ fn World.state(self, column: Column, tongue: Tongue) -> State {
 fn is_old(state: State) -> Bool { state is :outdated | :outdated_blank }
 
 fn World.chain(self) -> List<Tongue> {
+  merged(Set.of(@preferences).map(tongue => @own_chain(tongue)))
+}
+
+fn World.own_chain(self, preference: Tongue) -> List<Tongue> {
   var named = Set<Tongue>()
-  @expand(@preferences, edit named)
+  @expand([preference], edit named)
 }
 
 // Each language that a list is the first to name, followed by what it falls back to.

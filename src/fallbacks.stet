@@ -1,0 +1,106 @@
+// What one language falls back to, whatever else its reader asked for.
+
+import ./chain { is_ahead }
+import ./language { Language }
+
+// What to try after a language, best first. An entry takes the place of the language's parent, so
+// an empty one means that nothing is tried for it, and that it needs its own translations.
+pub type Fallbacks = Map<Language, List<Language>>
+
+// The chain that a preference would have alone. It's followed by its fallbacks and theirs. A
+// language keeps the place where it was first named, so fallbacks may form a cycle.
+pub fn own_chain(first: Language, fallbacks: Fallbacks) -> List<Language> {
+  claim never panics
+  claim terminates
+  claim is_chain_from(first, result, fallbacks)
+
+  var chain = List<Language>(), named = Set.of([first]), waiting: List<Language> = [first]
+  while waiting.pop() is some(language) {
+    // A language either uses up an entry of `fallbacks`, or makes way for at most a shorter tag.
+    decreases (
+      fallbacks.keys().count(key => not chain.has(key)),
+      waiting.size,
+      waiting.last()?.tag.size else 0,
+    )
+
+    invariant every each: Language { named.has(each) == (chain.has(each) or waiting.has(each)) }
+    invariant chain.all_distinct(each => each) and waiting.all_distinct(each => each)
+    invariant every each in waiting { not chain.has(each) }
+    invariant if chain.is_empty() { waiting == [first] } else { chain[0] == first }
+    invariant every each in waiting { chain.is_empty() or is_reached(each, chain, fallbacks) }
+    invariant every at in 1..chain.size { is_reached(chain[at], chain[..at], fallbacks) }
+    invariant every done in chain {
+      every next: Language {
+        if leads_to(done, next, fallbacks) { named.has(next) }
+      }
+    }
+
+    push_new(edit waiting, edit named, fallbacks_of(language, fallbacks))
+    chain.push(language)
+  }
+
+  chain
+}
+
+fn fallbacks_of(language: Language, fallbacks: Fallbacks) -> List<Language> {
+  claim every next: Language { result.has(next) == leads_to(language, next, fallbacks) }
+
+  if fallbacks.get(language) is some(listed) { return listed }
+  if language.parent() is some(parent) { [parent] } else { [] }
+}
+
+// Stacks the languages that haven't been named yet, with the first of them on top.
+fn push_new(edit waiting: List<Language>, edit named: Set<Language>, languages: [Language]) {
+  claim old waiting.size <= waiting.size <= old waiting.size + languages.size
+  claim waiting[..old waiting.size] == old waiting
+  claim every each: Language {
+    waiting[old waiting.size..].has(each) == (languages.has(each) and not (old named).has(each))
+      and named.has(each) == (languages.has(each) or (old named).has(each))
+  }
+
+  claim every j in old waiting.size..waiting.size {
+    every i in old waiting.size..j { is_ahead(languages, waiting[j], waiting[i]) }
+  }
+
+  start = waiting.size
+  for at, language in languages {
+    invariant every each: Language {
+      waiting[start..].has(each) == (languages[..at].has(each) and not (old named).has(each))
+        and named.has(each) == (languages[..at].has(each) or (old named).has(each))
+    }
+
+    invariant every j in start..waiting.size {
+      every i in start..j { is_ahead(languages, waiting[i], waiting[j]) }
+    }
+
+    if named.add(language) { waiting.push(language) }
+  }
+
+  waiting[start..].reverse()
+}
+
+// Whether `next` is one of a language's own fallbacks.
+pub spec fn leads_to(language: Language, next: Language, fallbacks: Fallbacks) -> Bool {
+  if fallbacks.has(language) { fallbacks[language].has(next) } else { language.parent() == next }
+}
+
+pub spec fn is_reached(language: Language, earlier: [Language], fallbacks: Fallbacks) -> Bool {
+  any other in earlier { leads_to(other, language, fallbacks) }
+}
+
+// Whether a chain has all that its languages lead to.
+pub spec fn is_closed(chain: [Language], fallbacks: Fallbacks) -> Bool {
+  every language in chain {
+    every next: Language {
+      if leads_to(language, next, fallbacks) { chain.has(next) }
+    }
+  }
+}
+
+// Whether a chain is `first` and exactly what that leads to, each after a language that leads to
+// it.
+pub spec fn is_chain_from(first: Language, chain: [Language], fallbacks: Fallbacks) -> Bool {
+  chain.first() == first
+    and is_closed(chain, fallbacks)
+    and every at in 1..chain.size { is_reached(chain[at], chain[..at], fallbacks) }
+}
