@@ -255,4 +255,4 @@ Reading tags and what their errors say, which policy is the default, the order a
 
 Three plain models check generated cases: tests/model.tests has chains and `resolve`, with fallbacks and tags of up to three subtags, tests/matching_model.tests has headers and matched chains, and tests/edits.tests has sequences of edits and corrections.
 
-test/large_headers.stet checks that eight kinds of 64 KB header are each matched to 200 published languages in under a second. test/many_corrections.stet checks that a field can be corrected 100,000 times, written, read back and resolved in under ten.
+test/large_headers.stet checks that eight kinds of 64 KB header are each matched to 200 published languages in under a second, with no fallbacks and with 200 lists of 200. test/many_corrections.stet checks that a field can be corrected 100,000 times, written, read back and resolved in under ten.

@@ -1,6 +1,6 @@
 // Merges the own chains of a reader's preferences into the one chain that they try.
 
-import ./fallbacks { Fallbacks, own_chain }
+import ./fallbacks { Fallbacks, OwnChains, own_chain }
 import ./language { Language }
 
 // Where a language goes in the chain. Lower is earlier.
@@ -18,10 +18,10 @@ Rank is Ordered
 // in an own chain, and if several own chains have it, it takes the earliest of their places.
 pub fn plain_chain(preferences: [Language], fallbacks: Fallbacks) -> List<Language> {
   asked = Set.of(preferences)
-  var ranks = Map<Language, Rank>()
+  var ranks = Map<Language, Rank>(), own_chains = OwnChains(fallbacks)
   for place in 0..asked.size { ranks[asked.key_at(place)] = Rank { place } }
   for owner in 0..asked.size {
-    rank_fallbacks(edit ranks, asked, owner, own_chain(asked.key_at(owner), fallbacks))
+    rank_fallbacks(edit ranks, asked, owner, own_chains.of(asked.key_at(owner)))
   }
 
   var ranked = ranks.entry_list()

@@ -7,9 +7,52 @@ import ./language { Language }
 // an empty one means that nothing is tried for it, and that it needs its own translations.
 pub type Fallbacks = Map<Language, List<Language>>
 
-// The chain that a preference would have alone. It's followed by its fallbacks and theirs. A
-// language keeps the place where it was first named, so fallbacks may form a cycle.
-pub fn own_chain(first: Language, fallbacks: Fallbacks) -> List<Language> {
+// The chain that a preference would have alone. It may name a language again, which changes
+// nothing.
+pub spec fn own_chain(preference: Language, fallbacks: Fallbacks) -> [Language] {
+  opaque
+
+  claim is_chain_from(preference, result, fallbacks)
+
+  (below, top) = climb(preference, fallbacks)
+  below + walk(top, fallbacks)
+}
+
+// Works out own chains. A header can have thousands of forms of one language, whose chains all end
+// in the same way, so each walk is only made once.
+pub type OwnChains { pub readonly fallbacks: read Fallbacks, walks: Map<Language, List<Language>> }
+  claim every top, chain in @walks { chain == walk(top, @fallbacks) }
+
+pub fn OwnChains.new(fallbacks: Fallbacks) -> OwnChains { OwnChains { fallbacks, walks: Map() } }
+
+pub fn OwnChains.of(edit self, preference: Language) -> List<Language> {
+  claim result == own_chain(preference, @fallbacks)
+  claim identical(@fallbacks, old @fallbacks)
+
+  (below, top) = climb(preference, @fallbacks)
+  if not @walks.has(top) { @walks[top] = walk(top, @fallbacks) }
+  below + @walks[top]
+}
+
+// Goes up through a language's parents, until one has an entry or no parent. Returns the languages
+// below that one, and that one.
+fn climb(language: Language, fallbacks: Fallbacks) -> (List<Language>, Language) {
+  claim never panics
+  claim terminates
+
+  var below = List<Language>(), top = language
+  while not fallbacks.has(top) and top.parent() is some(parent) {
+    decreases top.tag.size
+
+    below.push(replace(edit top, parent))
+  }
+
+  (below, top)
+}
+
+// Lists a language, followed by its fallbacks and theirs. Each keeps the place where it was first
+// named, so fallbacks may form a cycle.
+fn walk(first: Language, fallbacks: Fallbacks) -> List<Language> {
   claim never panics
   claim terminates
   claim is_chain_from(first, result, fallbacks)

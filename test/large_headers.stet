@@ -1,6 +1,6 @@
 // A header of 64 KB has to be matched to 200 published languages in under a second.
 
-import multilingual { Language, Reader }
+import multilingual { Fallbacks, Language, Reader }
 
 const header_size = 64 * 1024
 
@@ -34,13 +34,19 @@ fn main() -> u8 {
   // These are all kin to the headers' English, and as long as a tag can be.
   published = List.filled_by(200, n => Language("en{"-ab".repeat(83)}-{100 + n}"))
 
+  // English and 199 other languages each fall back to all the rest.
+  web = [Language("en")] + List.filled_by(199, n => Language(letters(n)))
+  dense: Fallbacks = Map.of(web, language => (language, web))
+
   var is_too_slow = false
-  for (name, header) in headers {
-    start = Clock.monotonic()
-    reader = Reader.match_header(header, published)
-    taken = Clock.monotonic() - start
-    Console.print("{name}: a chain of {reader.chain.size} in {taken}")
-    if taken >= 1s { is_too_slow = true }
+  for fallbacks in [Fallbacks(), dense] {
+    for (name, header) in headers {
+      start = Clock.monotonic()
+      reader = Reader.match_header(header, published, fallbacks)
+      taken = Clock.monotonic() - start
+      Console.print("{name}, {fallbacks.size} lists: a chain of {reader.chain.size} in {taken}")
+      if taken >= 1s { is_too_slow = true }
+    }
   }
 
   if is_too_slow { 1 } else { 0 }
