@@ -223,11 +223,13 @@ For every edit of a record (src/record.stet and proved.stet), where "up to date"
 - If you change a critical field's text, in any number of edits or corrections, no translation of the revision that you started from is shown, even one that arrives late.
 - Once `set_source` gives a critical field another revision, later corrections don't bring its old translations back. It only shows translations of that revision, or of one that you've given the field since.
 
-For `Reader(preferences, fallbacks)`, with any preferences and fallbacks (src/reader.stet and proved.stet):
+For `Reader(preferences, fallbacks)`, with any preferences and fallbacks (src/reader.stet, src/chain.stet and proved.stet):
 - Building the chain ends and never panics, even if fallbacks form a cycle.
 - No tag is over 255 characters, or leads to more than that many parents.
 - The chain has every preference in the reader's order, and no language twice.
-- The rest of the chain is exactly the parents and fallbacks that the preferences lead to. Each comes after a language that leads to it, and before the reader's next preference.
+- The rest of the chain is exactly the parents and fallbacks that the preferences lead to. Each comes after a language that leads to it.
+- Each fallback comes after all that's ahead of it in some preference's own chain. It comes before a preference if any own chain has it waiting only for earlier ones.
+- A fallback only goes ahead of a language that the reader asked for if an earlier preference's own chain has it ahead of that language, or without that language.
 - A group that's up to date in a language that the reader asked for is never shown in one that they put later.
 
 For a matched reader, with any header or list, published languages and fallbacks (src/reader.stet, src/header.stet and proved.stet):
@@ -251,7 +253,7 @@ For a matched reader, with any header or list, published languages and fallbacks
 A record that's read from JSON is checked at run time. It's refused if it has a field without its `text` or `revision`, an empty revision, a translation into its source language, one that isn't clearly a text or a blank, or two texts for one revision.
 
 ## What's only tested
-Reading tags and what their errors say, which policy is the default, the order among the fallbacks that follow one preference, whether a missing translation is listed when another form of its language could stand in, that no work is listed twice, the order of fields and of work, which reason a refusal gives, and reading and writing JSON.
+Reading tags and what their errors say, which policy is the default, the order within an own chain and among the fallbacks at one place, whether a missing translation is listed when another form of its language could stand in, that no work is listed twice, the order of fields and of work, which reason a refusal gives, and reading and writing JSON.
 
 Three plain models check generated cases: tests/model.tests has chains and `resolve`, with fallbacks and tags of up to three subtags, tests/matching_model.tests has headers and matched chains, and tests/edits.tests has sequences of edits and corrections.
 

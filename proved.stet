@@ -2,7 +2,8 @@
 // is only here for its proofs, and the package's users can't import it.
 
 import ./multilingual { Fallbacks, Field, Language, Policy, Reader, Record, Schema, resolve }
-import ./src/chain { is_ahead }
+import ./src/chain { is_ahead, keeps_its_turn }
+import ./src/fallbacks { own_chain }
 import ./src/header { Header }
 import ./src/rules
 
@@ -308,11 +309,27 @@ pub proof fn no_fallback_jumps_ahead(
   require preferences.has(wanted) and not preferences.has(fallback)
   require is_ahead(Reader(preferences, fallbacks).chain, fallback, wanted)
 
+  // This only supposes that memory doesn't run out, since making a reader never panics or hangs.
+  require every each in preferences { Reader([each], fallbacks) returns _ }
+
   claim any earlier in preferences {
     alone = Reader([earlier], fallbacks).chain
     is_ahead(preferences, earlier, wanted)
       and alone.has(fallback)
       and not is_ahead(alone, wanted, fallback)
+  }
+
+  chain = Reader(preferences, fallbacks).chain
+  if preferences.first_where(each => keeps_its_turn(chain, fallback, own_chain(each, fallbacks)))
+      is some(owner) {
+    own = own_chain(owner, fallbacks)
+    prove is_ahead(own, owner, fallback)
+    prove is_ahead(chain, owner, wanted)
+    prove is_ahead(preferences, owner, wanted)
+    prove not is_ahead(own, wanted, fallback)
+    alone = Reader([owner], fallbacks).chain
+    prove alone.has(fallback)
+    prove not is_ahead(alone, wanted, fallback)
   }
 }
 

@@ -12,8 +12,6 @@ pub type Fallbacks = Map<Language, List<Language>>
 pub spec fn own_chain(preference: Language, fallbacks: Fallbacks) -> [Language] {
   opaque
 
-  claim is_chain_from(preference, result, fallbacks)
-
   (below, top) = climb(preference, fallbacks)
   below + walk(top, fallbacks)
 }
@@ -21,16 +19,20 @@ pub spec fn own_chain(preference: Language, fallbacks: Fallbacks) -> [Language] 
 // Works out own chains. A header can have thousands of forms of one language, whose chains all end
 // in the same way, so each walk is only made once.
 pub type OwnChains { pub readonly fallbacks: read Fallbacks, walks: Map<Language, List<Language>> }
-  claim every top, chain in @walks { chain == walk(top, @fallbacks) }
+  claim every top, chain in @walks {
+    chain == walk(top, @fallbacks) and is_chain_from(top, chain, @fallbacks)
+  }
 
 pub fn OwnChains.new(fallbacks: Fallbacks) -> OwnChains { OwnChains { fallbacks, walks: Map() } }
 
 pub fn OwnChains.of(edit self, preference: Language) -> List<Language> {
   claim result == own_chain(preference, @fallbacks)
+  claim is_chain_from(preference, result, @fallbacks)
   claim identical(@fallbacks, old @fallbacks)
 
   (below, top) = climb(preference, @fallbacks)
   if not @walks.has(top) { @walks[top] = walk(top, @fallbacks) }
+  proof joins_up(preference, below, top, @walks[top], @fallbacks)
   below + @walks[top]
 }
 
@@ -39,10 +41,12 @@ pub fn OwnChains.of(edit self, preference: Language) -> List<Language> {
 fn climb(language: Language, fallbacks: Fallbacks) -> (List<Language>, Language) {
   claim never panics
   claim terminates
+  claim is_line_from(language, result.0 + [result.1], fallbacks)
 
   var below = List<Language>(), top = language
   while not fallbacks.has(top) and top.parent() is some(parent) {
     decreases top.tag.size
+    invariant is_line_from(language, below + [top], fallbacks)
 
     below.push(replace(edit top, parent))
   }
@@ -146,4 +150,31 @@ pub spec fn is_chain_from(first: Language, chain: [Language], fallbacks: Fallbac
   chain.first() == first
     and is_closed(chain, fallbacks)
     and every at in 1..chain.size { is_reached(chain[at], chain[..at], fallbacks) }
+}
+
+// Whether a line begins with `first`, and each of its languages leads only to the next.
+spec fn is_line_from(first: Language, line: [Language], fallbacks: Fallbacks) -> Bool {
+  line.first() == first and every at in 1..line.size {
+    not fallbacks.has(line[at - 1]) and line[at - 1].parent() == line[at]
+  }
+}
+
+proof fn joins_up(
+  first: Language,
+  below: [Language],
+  top: Language,
+  rest: [Language],
+  fallbacks: Fallbacks,
+) {
+  require is_line_from(first, below + [top], fallbacks), is_chain_from(top, rest, fallbacks)
+  claim is_chain_from(first, below + rest, fallbacks)
+
+  chain = below + rest
+  prove every at in 0..=below.size { chain[at] == (below + [top])[at] }
+  prove every at in 0..below.size {
+    not fallbacks.has(chain[at]) and chain[at].parent() == chain[at + 1]
+  }
+
+  prove every at in 1..=below.size { leads_to(chain[..at][at - 1], chain[at], fallbacks) }
+  prove is_closed(chain, fallbacks)
 }

@@ -40,7 +40,8 @@ pub fn Reader.new(preferences: [Language], fallbacks: Fallbacks = Map()) -> Read
   // A fallback is put off for just as long as it has to be.
   claim waits_its_turn(result.chain, preferences, fallbacks)
   claim every owner in preferences {
-    waits_no_longer(result.chain, preferences, own_chain(owner, fallbacks))
+    own_chain(owner, fallbacks).first() == owner
+      and waits_no_longer(result.chain, preferences, own_chain(owner, fallbacks))
   }
 
   claim every language in result.chain {
