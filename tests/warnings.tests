@@ -2,7 +2,7 @@
 
 import json
 import multilingual {
-  Fallbacks, Field, Language, Policy, Reader, Record, Resolved, Schema, Work, resolve,
+  Fallbacks, Field, Language, Policy, Reader, Record, RecordError, Resolved, Schema, Work, resolve,
 }
 
 const french = Language("fr")
@@ -74,4 +74,28 @@ test "asking for French as well as Canadian French still gets French" {
   page = resolve(kettle(), Schema([[warning]]), reader)
   expect shown(page) == ["fr: 2 l maximum"]
   expect page.work.is_empty()
+}
+
+fn french_page(record: Record) -> Resolved {
+  resolve(record, Schema([[warning]]), Reader([french]))
+}
+
+test "white space can't replace a warning, but stays around other text" {
+  var record = kettle()
+  spaces = each(" ", "\t\r\n", "\u{A0}", "\u{3000}")
+  refusal = RecordError { field: "warning", reason: :empty_text }
+  expect record.set_translation("warning", french, spaces, made_from: "1") fails refusal
+  expect shown(french_page(record)) == ["fr: 2 l maximum"]
+
+  record.set_translation("warning", french, " 2 l ", made_from: "1")
+  expect shown(french_page(record)) == ["fr:  2 l "]
+}
+
+test "a saved warning that's only white space is read as missing" {
+  record = json.decode_strict<Record>(json.encode(kettle()).replace("2 l maximum", " "))
+  expect record.translation("warning", french) is none
+
+  page = french_page(record)
+  expect shown(page) == ["en: Max 2 l"]
+  expect page.work == [Work { ..retranslation, need: :missing, revision: "1" }]
 }
