@@ -12,6 +12,10 @@ pub type Revision = Text where not it.is_empty(), "can't be empty"
 pub data Translation { text: Text = "", is_blank: Bool = false, made_from: Revision }
   where is_blank == text.is_empty(), "must have either a text or is_blank"
 
+// This is true of "" too. `Str.is_blank` won't do, since it also counts zero-width characters,
+// which aren't white space in Unicode's sense.
+fn is_white_space(text: Str) -> Bool { text.chars.all(char => char.is_space()) }
+
 // One field of a record: its source text, the revision of that text, and its translations.
 pub data Entry {
   text: Text,
@@ -69,6 +73,13 @@ pub type Record { pub readonly language: Language, pub readonly fields: Map<Text
     "can't have a translation into the language of its source"
   claim every _, entry in @fields { not entry.earlier.has(entry.revision) },
     "can't have a field's present revision among its earlier ones"
+
+  // A reader is only left with nothing to read by a blank that was meant.
+  claim every _, entry in @fields {
+    every _, translation in entry.translations {
+      translation.is_blank or not is_white_space(translation.text)
+    }
+  }
 
   claim every method { @language == old @language }
 
