@@ -21,6 +21,7 @@ None.
 15. A correction never revives an outdated translation, unless that was made from the very text that the correction gives.
 16. A record that I've never corrected behaves, and is written as JSON, as if there were no corrections.
 17. A fallback only goes ahead of a language that the reader asked for if an earlier preference's own chain has it ahead of that language, or without that language.
+18. A record never has a translation that's only white space, even if it's read from JSON.
 
 ## Decided by the owner
 - A blank that's outdated, or whose group is incomplete, is passed over like any translation. So an offer that was blanked for French readers comes back in English once its source is edited, unless the edit is a correction.
@@ -30,7 +31,8 @@ None.
 - The work that `resolve` lists is what this reader lacked, and not the backlog of every language.
 
 ## Other rules
-- A translation of "" is refused, since it could mean either missing or blank. Text that's only spaces is kept as it is.
+- A translation of "" is refused, since it could mean either missing or blank. Zero-width characters, such as U+200B, aren't white space, so a translation of only those is kept.
+- JSON that's refused for another reason is still refused if the translation at fault is only white space, such as one into the source language.
 - A translation into the source language is refused, and so is one of a field that has no source text yet.
 - Source text may be empty, and its translations can still be missing. To need none, leave the field out of the record.
 - A correction that goes back to an earlier revision adds only that one to those that count. Any that were once corrected into it stay outdated.

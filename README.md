@@ -57,7 +57,7 @@ The title is German because French lacks its subtitle, the offer is blank in Fre
 | `Reader.match_header(accept_language, published, fallbacks)` | Makes a reader whose `chain` has only published languages, from any Accept-Language value. `fallbacks` is optional. |
 | `Reader.match_preferences(preferences, published, fallbacks)` | The same, from a list of languages. |
 | `Record(language)` | Starts a record whose source text is in that language. |
-| `record.set_source`, `set_translation`, `set_blank` | Add or replace a text, or fail with `RecordError`. |
+| `record.set_source`, `set_translation`, `set_blank` | Add or replace a text, or fail with `RecordError`. A translation that's empty or only white space, in Unicode's sense, is refused with `:empty_text`. All other text is kept as given. |
 | `record.correct_source` | Changes a source text and, unless the field is critical, keeps its translations up to date. It can fail with `RecordError`. |
 | `record.translation`, `remove_translation` | Get or remove a field's translation in one language. |
 | `resolve(record, schema, reader, policy)` | Returns `values`, their `languages`, the set of fields shown `outdated`, and `work`. It fails with `UnknownField` if the record has a field that the schema doesn't list. `policy` is optional. |
@@ -191,6 +191,8 @@ After `import json`, `json.encode` writes a `Record` or a result, and `json.deco
   "fr": {"is_blank": true, "made_from": "1"}
 }}}}
 ```
+A translation whose text is only white space is left out as the record is read, so it's missing.
+
 A field may also have `"earlier": {"REVISION": "TEXT"}`, with the source texts that it had before. Leave that out to forget them. A forgotten revision that a stored translation names is then refused, even for the text that it had, and it's up to you not to reuse the others.
 
 From a correction until `set_source` gives it another revision, a field also has `"corrected": ["REVISION"]`, with the other revisions whose translations are up to date. They stay so even if you leave out `earlier`. Any other field is written without it.
@@ -210,7 +212,7 @@ For every record, schema, chain and policy (multilingual.stet and proved.stet):
 For every edit of a record (src/record.stet and proved.stet), where "up to date" is as for a field that isn't critical:
 - A translation or a blank is refused exactly when one of these holds:
   - The field has no source text, or the language is the source's.
-  - `made_from` is empty, or `set_translation`'s text is.
+  - `made_from` is empty, or `set_translation`'s text is empty or only white space.
   - It would replace an up-to-date translation with an outdated one, or a translation of the present revision with one of another revision.
 - `set_source` is refused exactly when its revision is empty, is one that the field has had for a different text, or is known only from one of the field's stored translations.
 - `correct_source` is refused exactly when `set_source` would be, or the field has no source text.
@@ -237,6 +239,8 @@ For a matched reader, with any header or list, published languages and fallbacks
 - Their chain has only published languages that they didn't refuse. So they're never shown a translation in any other, and no work is listed in one. They may still get the source text, whatever its language.
 - Every published language among their preferences is in their chain, in their order, and no language is there twice.
 - Given the weights that were read from a header, its preferences, their order and its refusals are exactly as described above.
+
+No record has a translation that's only white space, however it was edited or read. Which characters are white space is only tested.
 
 `Schema` keeps the groups that it's given, and refuses them only if they repeat a name.
 

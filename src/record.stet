@@ -66,13 +66,17 @@ fn Entry.revise(edit self, text: Str, take revision: Revision) {
   @revision = revision
 }
 
+fn Entry.drop_white_space(edit self) {
+  @translations.retain(
+    (_, translation) => translation.is_blank or not is_white_space(translation.text)
+  )
+}
+
 // `language` is the language of the source text.
 pub type Record { pub readonly language: Language, pub readonly fields: Map<Text, Entry> }
   // Otherwise a field would have two texts in that language.
-  claim every _, entry in @fields { not entry.translations.has(@language) },
-    "can't have a translation into the language of its source"
-  claim every _, entry in @fields { not entry.earlier.has(entry.revision) },
-    "can't have a field's present revision among its earlier ones"
+  claim every _, entry in @fields { not entry.translations.has(@language) }
+  claim every _, entry in @fields { not entry.earlier.has(entry.revision) }
 
   // A reader is only left with nothing to read by a blank that was meant.
   claim every _, entry in @fields {
@@ -144,7 +148,25 @@ pub type Record { pub readonly language: Language, pub readonly fields: Map<Text
     }
   }
 
-pub Record is Json
+pub Record is StandIn {
+  fn stand_in(self) -> SavedRecord { SavedRecord { language: @language, fields: @fields } }
+
+  fn from_stand_in(take saved: SavedRecord) -> Record? {
+    SavedRecord { language, fields: saved_fields } = take saved
+    var fields = saved_fields
+    for _, edit entry in fields { entry.drop_white_space() }
+    Record { language, fields }
+  }
+}
+
+// A record as JSON may have it, with translations that are only white space.
+pub type SavedRecord { language: Language, fields: Map<Text, Entry> }
+  claim every _, entry in @fields { not entry.translations.has(@language) },
+    "can't have a translation into the language of its source"
+  claim every _, entry in @fields { not entry.earlier.has(entry.revision) },
+    "can't have a field's present revision among its earlier ones"
+
+pub SavedRecord is Json
 
 pub type Refusal =
   | empty_revision
@@ -243,14 +265,14 @@ pub fn Record.correct_source(edit self, field: Str, text: Str, revision: Str) fa
 // by another of that revision.
 pub fn Record.set_translation(edit self, field: Str, language: Language, text: Str, made_from: Str)
     fails RecordError {
-  claim succeeds == (not text.is_empty() and (old self).can_store(field, language, made_from))
+  claim succeeds == (not is_white_space(text) and (old self).can_store(field, language, made_from))
   claim if succeeds {
     @has_stored(old self, field, language, text, made_from)
   } else {
     identical(self, old self)
   }
 
-  if text.is_empty() { fail RecordError { field, reason: :empty_text } }
+  if is_white_space(text) { fail RecordError { field, reason: :empty_text } }
   @store(field, language, text, made_from)
 }
 
@@ -286,6 +308,8 @@ pub fn Record.remove_translation(edit self, field: Str, language: Language) -> T
 }
 
 fn Record.store(edit self, field: Str, language: Language, text: Str, made_from: Str) {
+  proved require text.is_empty() or not is_white_space(text)
+
   if made_from.is_empty() { fail RecordError { field, reason: :empty_revision } }
   if language == @language { fail RecordError { field, reason: :source_language } }
   edit entry = @fields.get(field) else fail RecordError { field, reason: :no_source }

@@ -72,3 +72,28 @@ expect "{RecordError { field: "title", reason: :translated_revision }}"
 expect "{RecordError { field: "title", reason: :outdated_translation }}"
   == `the field "title" has a current translation in that language, `
     + "which an outdated one can't replace"
+
+// Unicode's White_Space property.
+const white_space = "\t\n\u{B}\u{C}\r \u{85}\u{A0}\u{1680}\u{2000}\u{2001}\u{2002}\u{2003}\u{2004}"
+  + "\u{2005}\u{2006}\u{2007}\u{2008}\u{2009}\u{200A}\u{2028}\u{2029}\u{202F}\u{205F}\u{3000}"
+
+test "all of Unicode's white space is refused as an empty translation, but kept as a source" {
+  var record = kettle()
+  expect record.set_translation(
+    "title",
+    Language("fr"),
+    white_space,
+    each("1", "2", ""),
+  ) fails RecordError { field: "title", reason: :empty_text }
+
+  record.set_source("title", white_space, "2")
+  expect json.decode_strict<Record>(json.encode(record)).fields["title"].text == white_space
+}
+
+test "a translation with any other character is kept, even if that has no width" {
+  text = each("", white_space) + each("a", "\u{0}", "\u{1F}", "\u{180E}", "\u{200B}", "\u{FEFF}")
+  var record = kettle()
+  record.set_translation("title", Language("fr"), text, made_from: "1")
+  loaded = json.decode_strict<Record>(json.encode(record))
+  expect loaded.translation("title", Language("fr"))?.text == text
+}

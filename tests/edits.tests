@@ -13,6 +13,7 @@ type Tongue = fr | de | en
 table Words | spelling: Str {
   a         | "A"
   b         | "B"
+  space     | " "
   empty     | ""
 }
 
@@ -84,7 +85,7 @@ fn Model.refusal(self, change: Edit) -> Refusal? {
       if is_translated and not @has_had(name, words, stamp) { return :translated_revision }
       if change is :correct(_, _, _) and @source(name) is none { :no_source } else { none }
     }
-    :translate(_, _, :empty, _) => :empty_text
+    :translate(_, _, :empty | :space, _) => :empty_text
     :translate(_, _, _, :empty) | :blank(_, _, :empty) => :empty_revision
     :translate(_, :en, _, _) | :blank(_, :en, _) => :source_language
     :translate(name, tongue, _, stamp) | :blank(name, tongue, stamp) => {

@@ -32,9 +32,11 @@ test "JSON can't bring in a translation whose meaning is unclear" {
       `"fr":{"text":"","made_from":"2"}`,
       `"fr":{"made_from":"2"}`,
       `"fr":{"text":"Chaud","is_blank":true,"made_from":"2"}`,
+      `"fr":{"text":" ","is_blank":true,"made_from":"2"}`,
       `"fr":{"text":"Chaud"}`,
       `"fr":{"text":"Chaud","made_from":""}`,
       `"EN":{"text":"Very hot","made_from":"2"}`,
+      `"EN":{"text":" ","made_from":"2"}`,
       `"fr, de":{"text":"Chaud","made_from":"2"}`,
       `"pt-BR":{"text":"Quente","made_from":"2"},"pt_br":{"text":"Morno","made_from":"1"}`,
     )
@@ -42,6 +44,15 @@ test "JSON can't bring in a translation whose meaning is unclear" {
 
   expect json.decode<Record>(source) fails json.Error { .. }
   expect json.decode_strict<Record>(source) fails json.Error { .. }
+}
+
+test "only the translations that are white space are left out, even inside other JSON" {
+  kept = `"de":{"text":" Heiß ","made_from":"2"},"it":{"is_blank":true,"made_from":"2"}`
+  saved = with_translations(`"fr":{"text":"\t\u3000","made_from":"2"},` + kept)
+  expected = json.encode(json.decode_strict<Record>(with_translations(kept)))
+  expect json.encode(json.decode_strict<Record>(saved)) == expected
+  expect json.encode(json.decode<List<Record>>("[{saved}]")[0]) == expected
+  expect json.encode(json.parse("[{saved}]").root().item(0).decode<Record>()) == expected
 }
 
 test "a record that's read back still knows its earlier revisions" {
