@@ -188,3 +188,38 @@ test "corrections are kept even if the earlier texts are forgotten" {
     reason: :translated_revision,
   }
 }
+
+fn blanked_offer() -> Record {
+  var record = Record(Language("en"))
+  record.set_source("offer", "Fre", revision: "1")
+  record.correct_source("offer", "Free", revision: "2")
+  record.set_blank("offer", french, made_from: "2")
+  record.correct_source("offer", "Free.", revision: "3")
+  record
+}
+
+fn read_back(record: Record) -> Record { json.decode_strict<Record>(json.encode(record)) }
+
+const outdated_offer = RecordError { field: "offer", reason: :outdated_translation }
+
+test "a late translation can't replace a newer blank, even after another correction" {
+  var record = each(blanked_offer(), read_back(blanked_offer()))
+  expect record.set_translation("offer", french, "Gratuit", made_from: "1") fails outdated_offer
+  expect page(record, "fr") == ["fr: "]
+  record.set_translation("offer", french, "Gratuit", made_from: "2")
+  expect page(record, "fr") == ["fr: Gratuit"]
+}
+
+test "a revision that a correction goes back to becomes the most recent" {
+  var edited = blanked_offer()
+  edited.correct_source("offer", "Fre", revision: "1")
+  edited.correct_source("offer", "Free!", revision: "4")
+  expect json.encode(edited).contains(`"corrected":["2","3","1"]`)
+
+  var record = each(edited, read_back(edited))
+  record.set_translation("offer", french, "Gratuit", made_from: "1")
+  expect page(record, "fr") == ["fr: Gratuit"]
+
+  record.correct_source("offer", "Free", revision: "2")
+  expect json.encode(record).contains(`"corrected":["3","1","4"]`)
+}
