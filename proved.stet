@@ -152,6 +152,35 @@ pub fn rewording_outlasts_corrections(
   )
 }
 
+// A translator works from the record as it's `seen`. After any edits, if what they made is stored
+// and still up to date, it's only replaced by a translation of the same revision, or of one that
+// the field has been given since.
+pub fn older_text_replaces_nothing(
+  seen: Record,
+  edits: [Edit],
+  late: Edit,
+  name: Text,
+  language: Language,
+) -> ProofOnly<Bool> {
+  claim result
+
+  revision = seen.fields.get(name)?.revision else return proof_only(true)
+  var record = copy seen
+  for change in edits {
+    apply(edit record, change) catch _ {}
+  }
+
+  before = copy record
+  apply(edit record, late) catch _ {}
+  proof_only(
+    if before.is_current(name, language)
+        and before.translation(name, language)?.made_from == revision
+        and record.translation(name, language) is some(stored) {
+      stored.made_from == revision or gives(edits, name, stored.made_from)
+    }
+  )
+}
+
 spec fn gives(edits: [Edit], name: Text, wanted: Text) -> Bool {
   any change in edits {
     match change {

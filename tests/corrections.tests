@@ -223,3 +223,34 @@ test "a revision that a correction goes back to becomes the most recent" {
   record.correct_source("offer", "Free", revision: "2")
   expect json.encode(record).contains(`"corrected":["3","1","4"]`)
 }
+
+type Stamp = a | b | c | d | e
+type Step = correct(Stamp) | save
+
+test "after any corrections and saves, a blank only gives way to text that's as recent" (
+  steps: List<Step>,
+) {
+  var record = Record(Language("en")), history: List<Text> = ["a"]
+  record.set_source("offer", "a", revision: "a")
+  for step in steps {
+    if step is :correct(stamp) {
+      record.correct_source("offer", stamp.name, revision: stamp.name)
+      history.retain(revision => revision != stamp.name)
+      history.push(stamp.name)
+    } else {
+      record = read_back(record)
+    }
+  }
+
+  for i, stored in history {
+    for j, late in history {
+      _ = record.remove_translation("offer", french)
+      record.set_blank("offer", french, made_from: stored)
+      if j < i {
+        expect record.set_translation("offer", french, "Gratuit", late) fails outdated_offer
+      } else {
+        expect record.set_translation("offer", french, "Gratuit", late) succeeds
+      }
+    }
+  }
+}
