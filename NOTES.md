@@ -13,7 +13,7 @@ None.
 7. An edit changes only what I named, and one that's refused changes nothing.
 8. A reader's chain keeps their languages in the order that they gave, whatever the fallbacks.
 9. Changing a source text never makes a stored translation current, unless the record knows that it was made from that very text.
-10. A translation that's up to date is never replaced by one that isn't, and one of the present revision is only replaced by another of the present revision.
+10. A translation that's up to date, blank or not, is never replaced by one that isn't, nor by one of older text, even after the record is saved and read back.
 11. A matched reader is never shown a translation in a language that I don't publish, or that they refused.
 12. Every published language among a matched reader's preferences is in their chain, once, in their order, whatever the fallbacks.
 13. Any header at all gives a reader.
@@ -37,6 +37,7 @@ None.
 - Source text may be empty, and its translations can still be missing. To need none, leave the field out of the record.
 - A correction that goes back to an earlier revision adds only that one to those that count. Any that were once corrected into it stay outdated.
 - A correction that gives an earlier text under a new revision doesn't revive that text's translations.
+- Two records are only equal if their corrected revisions are in the same order.
 - A schema's field that a record doesn't have is left out of the result, even if it's critical, and doesn't hold back its group.
 - The source language is used at its own place in the chain, ahead of languages that the reader likes less.
 - A preference keeps the place where the reader first put it: `[de-CH, fr, de]` and `[fr, de, fr]` both try fr before de.

@@ -134,7 +134,7 @@ A translation, blank or not, is outdated if its `made_from` differs from its fie
 
 If one of a field's stored translations, blank or not, was made from a revision that's neither its present one nor an earlier one, the record can't know what text was translated. So `set_source` refuses that revision with `:translated_revision`. Use another, or remove those translations first. If you know that one is right, store it again after its source.
 
-A translation that's up to date, or *current*, blank or not, is only replaced by another that is. One of the present revision is only replaced by another of the present revision. `set_translation` and `set_blank` refuse any other with `:outdated_translation`. Otherwise the last one stored wins. Both refusals apply to every field, critical or not, and are only given if no other reason applies.
+A translation that's up to date, or *current*, blank or not, is only replaced by one of the same revision, or of an up-to-date one that the field had more recently. `set_translation` and `set_blank` refuse any other with `:outdated_translation`. Otherwise the last one stored wins. Both refusals apply to every field, critical or not, and are only given if no other reason applies.
 
 | Policy | A field that isn't critical uses an outdated translation |
 |-|-|
@@ -195,7 +195,7 @@ A translation whose text is only white space is left out as the record is read, 
 
 A field may also have `"earlier": {"REVISION": "TEXT"}`, with the source texts that it had before. Leave that out to forget them. A forgotten revision that a stored translation names is then refused, even for the text that it had, and it's up to you not to reuse the others.
 
-From a correction until `set_source` gives it another revision, a field also has `"corrected": ["REVISION"]`, with the other revisions whose translations are up to date. They stay so even if you leave out `earlier`. Any other field is written without it.
+From a correction until `set_source` gives it another revision, a field also has `"corrected": ["REVISION"]`, with the other revisions whose translations are up to date. They're listed from least to most recent, and older JSON is read in the order that it has. They stay up to date even if you leave out `earlier`. Any other field is written without it.
 
 ## What's proved
 For every record, schema, chain and policy (multilingual.stet and proved.stet):
@@ -213,14 +213,14 @@ For every edit of a record (src/record.stet and proved.stet), where "up to date"
 - A translation or a blank is refused exactly when one of these holds:
   - The field has no source text, or the language is the source's.
   - `made_from` is empty, or `set_translation`'s text is empty or only white space.
-  - It would replace an up-to-date translation with an outdated one, or a translation of the present revision with one of another revision.
+  - It would replace an up-to-date translation with an outdated one, or with one of a revision that the field had less recently.
 - `set_source` is refused exactly when its revision is empty, is one that the field has had for a different text, or is known only from one of the field's stored translations.
 - `correct_source` is refused exactly when `set_source` would be, or the field has no source text.
 - What's accepted is stored as given, and what's refused changes nothing. `remove_translation` removes and returns the one that it's asked for.
 - No edit changes any other translation. Only `set_source` and `correct_source` change a source text, a revision or which revisions are up to date, and only their own field's. Given the present revision, they change nothing.
 - An outdated translation only becomes up to date if its field goes back to the revision that it was made from, with the very text that the record had for that revision.
-- No edit replaces an up-to-date translation, blank or not, with one that isn't.
-- After a correction, a field's up-to-date revisions are exactly those from before and the one that it gave. Until its first correction, and after `set_source` with another revision, only its present revision is up to date.
+- No edit replaces an up-to-date translation, blank or not, with one that isn't. After any edits, it's only replaced by one of the same revision, or of one that the field has been given since.
+- After a correction, a field's up-to-date revisions are exactly those from before and the one that it gave, which is now the most recent. The others keep their order. Until its first correction, and after `set_source` with another revision, only its present revision is up to date.
 - A correction under a new revision changes neither the language that any reader gets for any field, nor which fields are reported as outdated. If the corrected field is critical, that holds outside its group.
 - If you change a critical field's text, in any number of edits or corrections, no translation of the revision that you started from is shown, even one that arrives late.
 - Once `set_source` gives a critical field another revision, later corrections don't bring its old translations back. It only shows translations of that revision, or of one that you've given the field since.
@@ -257,8 +257,8 @@ No record has a translation that's only white space, however it was edited or re
 A record that's read from JSON is checked at run time. It's refused if it has a field without its `text` or `revision`, an empty revision, a translation into its source language, one that isn't clearly a text or a blank, or two texts for one revision.
 
 ## What's only tested
-Reading tags and what their errors say, which policy is the default, the order within an own chain and among the fallbacks at one place, whether a missing translation is listed when another form of its language could stand in, that no work is listed twice, the order of fields and of work, which reason a refusal gives, and reading and writing JSON.
+Reading tags and what their errors say, which policy is the default, the order within an own chain and among the fallbacks at one place, whether a missing translation is listed when another form of its language could stand in, that no work is listed twice, the order of fields and of work, which reason a refusal gives, and reading and writing JSON, including the order of corrected revisions.
 
 Three plain models check generated cases: tests/model.tests has chains and `resolve`, with fallbacks and tags of up to three subtags, tests/matching_model.tests has headers and matched chains, and tests/edits.tests has sequences of edits and corrections.
 
-test/large_headers.stet checks that eight kinds of 64 KB header are each matched to 200 published languages in under a second, with no fallbacks and with 200 lists of 200. test/many_corrections.stet checks that a field can be corrected 100,000 times, written, read back and resolved in under ten.
+test/large_headers.stet checks that eight kinds of 64 KB header are each matched to 200 published languages in under a second, with no fallbacks and with 200 lists of 200. test/many_corrections.stet checks that a field can be corrected 100,000 times, taken back through all those revisions, written, read back and resolved in under ten.

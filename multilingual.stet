@@ -11,6 +11,9 @@ import ./src/record as records
 import ./src/rules
 import ./src/schema as schemas
 import ./src/work as works
+import ./src/corrected
+
+pub type Corrected = corrected.Corrected
 
 pub type Language = languages.Language
 pub type InvalidLanguage = languages.InvalidLanguage

@@ -166,7 +166,13 @@ pub fn older_text_replaces_nothing(
 
   revision = seen.fields.get(name)?.revision else return proof_only(true)
   var record = copy seen
-  for change in edits {
+  for at, change in edits {
+    invariant every other: Text {
+      if record.is_as_recent(name, other, revision) {
+        other == revision or gives(edits[..at], name, other)
+      }
+    }
+
     apply(edit record, change) catch _ {}
   }
 

@@ -1,6 +1,7 @@
 // A record's source text and its translations.
 
 import json { Json }
+import ./corrected { Corrected }
 import ./language { Language }
 
 // Names one version of a field's source text. It may be a counter, a date or a hash, since
@@ -26,7 +27,7 @@ pub data Entry {
   earlier: Map<Revision, Text> = Map(),
   // The other revisions whose translations are up to date, since only corrections have followed
   // them. It's none, and not empty, so that it's left out of an uncorrected field's JSON.
-  corrected: Set<Revision>? = none,
+  corrected: Corrected? = none,
 }
 
 // Corrections keep none of a critical field's translations. Only a schema says which fields are
@@ -41,8 +42,9 @@ fn Entry.counts(self, revision: Str) -> Bool {
 }
 
 fn Entry.can_replace(self, stored: Translation, made_from: Str) -> Bool {
-  if stored.made_from == @revision { return made_from == @revision }
-  @counts(made_from) or @is_outdated(stored)
+  if made_from == @revision or @is_outdated(stored) { return true }
+  if stored.made_from == @revision { return false }
+  @corrected is some(corrected) and corrected.is_as_recent(made_from, stored.made_from)
 }
 
 fn Entry.text_at(self, revision: Str) -> read Text? {
@@ -121,16 +123,13 @@ pub type Record { pub readonly language: Language, pub readonly fields: Map<Text
     }
   }
 
-  // A translation that's up to date may be removed, but never replaced by one that isn't. One of
-  // the present revision is only replaced by another of that revision.
+  // A translation that's up to date may be removed, but never replaced by one that isn't, nor by
+  // one of older text.
   claim every method {
     every name: Text {
       every language: Language {
-        if (old self).is_current(name, language) and @translation(name, language) is some(stored) {
-          (old self).counts(name, stored.made_from)
-            and if (old self).is_of_present_revision(name, language) {
-              stored.made_from == (old self).fields[name].revision
-            }
+        if @translation(name, language) is some(stored) {
+          (old self).gives_way(name, language, stored.made_from)
         }
       }
     }
@@ -247,22 +246,31 @@ pub fn Record.correct_source(edit self, field: Str, text: Str, revision: Str) fa
     }
   }
 
+  // The other revisions stay in the order that the field had them.
+  claim every a: Text {
+    every b: Text {
+      if a != revision and b != revision {
+        @is_as_recent(field, a, b) == (old self).is_as_recent(field, a, b)
+      }
+    }
+  }
+
   claim @has_only_revised(old self, field, revision)
 
   if revision.is_empty() { fail RecordError { field, reason: :empty_revision } }
   edit entry = @fields.get(field) else fail RecordError { field, reason: :no_source }
   if entry.refusal_of(text, revision) is some(reason) { fail RecordError { field, reason } }
   if entry.revision == revision { return }
-  var corrected = entry.corrected.take() else Set<Revision>()
-  corrected.swap_remove(revision)
+  var corrected = entry.corrected.take() else Corrected()
+  corrected.remove(revision)
   corrected.add(entry.revision)
   entry.corrected = corrected
   entry.revise(text, revision)
 }
 
 // Adds or replaces a translation. `made_from` is the revision that its translator worked from. A
-// current translation is only replaced by another current one, and one of the present revision only
-// by another of that revision.
+// current translation is only replaced by one of the same revision, or of a current one that the
+// field had more recently.
 pub fn Record.set_translation(edit self, field: Str, language: Language, text: Str, made_from: Str)
     fails RecordError {
   claim succeeds == (not is_white_space(text) and (old self).can_store(field, language, made_from))
@@ -331,8 +339,7 @@ spec fn Record.can_store(self, field: Str, language: Language, made_from: Str) -
   @fields.has(field)
     and language != @language
     and not made_from.is_empty()
-    and (@counts(field, made_from) or not @is_current(field, language))
-    and (made_from == @fields[field].revision or not @is_of_present_revision(field, language))
+    and @gives_way(field, language, made_from)
 }
 
 // Whether a field's translations from this revision are up to date.
@@ -351,8 +358,18 @@ pub spec fn Record.is_current(self, name: Str, language: Language) -> Bool {
   @translation(name, language) is some(stored) and @counts(name, stored.made_from)
 }
 
-spec fn Record.is_of_present_revision(self, name: Str, language: Language) -> Bool {
-  @translation(name, language) is some(stored) and stored.made_from == @fields[name].revision
+// Whether both of a field's revisions count, and `a` is `b` or the field had it more recently.
+pub spec fn Record.is_as_recent(self, name: Str, a: Str, b: Str) -> Bool {
+  entry = @fields.get(name) else return false
+  if a == entry.revision { return @counts(name, b) }
+  b != entry.revision and entry.corrected is some(corrected) and corrected.is_as_recent(a, b)
+}
+
+// Whether what a field has in a language may be replaced by a translation of this revision.
+spec fn Record.gives_way(self, name: Str, language: Language, made_from: Str) -> Bool {
+  stored = @translation(name, language) else return true
+  if not @counts(name, stored.made_from) { return true }
+  @counts(name, made_from) and @is_as_recent(name, made_from, stored.made_from)
 }
 
 // The source text that a field was given under a revision, if it has ever had that revision.

@@ -16,9 +16,14 @@ fn main() -> u8 {
     record.set_translation("title", french, "Bouilloire", made_from: "{n / 2}")
   }
 
+  // Each of these goes back to the least recent revision.
+  for n in 0..=corrections {
+    record.correct_source("title", "Kettle {n}", revision: "{n}")
+  }
+
   loaded = json.decode_strict<Record>(json.encode(record))
   page = resolve(loaded, Schema([[Field { name: "title" }]]), Reader([french]))
   taken = Clock.monotonic() - start
-  Console.print("{page.values["title"]}, after {corrections} corrections in {taken}")
+  Console.print("{page.values["title"]}, after {corrections} corrections, twice over, in {taken}")
   if page.values["title"] == "Bouilloire" and page.work.is_empty() and taken < 10s { 0 } else { 1 }
 }

@@ -159,13 +159,13 @@ test "corrections add up, even for translations that are stored afterwards" {
   expect page(record, "fr") == ["fr: Bouilloire !", "fr: Rapide", "fr: "]
 }
 
-test "translations of corrected revisions replace each other, in any order" {
+test "a translation of a corrected revision is only replaced by one that's as recent" {
   var record = kettle()
   record.correct_source("title", "Kettle!", revision: "4")
   record.set_blank("title", french, made_from: "3")
   expect page(record, "fr") == ["fr: ", "fr: Rapide", "fr: "]
-  expect record.set_blank("title", french, made_from: each("1", "9")) fails outdated_title
-  record.set_translation("title", french, "Bouilloire", made_from: "2")
+  expect record.set_blank("title", french, made_from: each("1", "2", "9")) fails outdated_title
+  record.set_translation("title", french, "Bouilloire", made_from: each("3", "4"))
   expect page(record, "fr") == all_french
 }
 
@@ -222,6 +222,25 @@ test "a revision that a correction goes back to becomes the most recent" {
 
   record.correct_source("offer", "Free", revision: "2")
   expect json.encode(record).contains(`"corrected":["3","1","4"]`)
+}
+
+fn with_corrected(listed: Str) -> Record {
+  json.decode_strict<Record>(json.encode(blanked_offer()).replace(`["1","2"]`, listed))
+}
+
+test "saved corrections are read in the order that they have" {
+  var record = with_corrected(`["2","1"]`)
+  expect record != blanked_offer()
+  expect record.set_translation("offer", french, "Gratuit", made_from: "1") succeeds
+  expect record.set_blank("offer", french, made_from: "2") fails outdated_offer
+  expect with_corrected(`["1","2","1"]`) fails json.Error { .. }
+}
+
+test "the present revision is the most recent, even if JSON lists it among the corrected ones" {
+  var record = with_corrected(`["3","1","2"]`)
+  record.set_blank("offer", french, made_from: "3")
+  if each(false, true) { record.correct_source("offer", "Free!", revision: "4") }
+  expect record.set_translation("offer", french, "Gratuit", made_from: "2") fails outdated_offer
 }
 
 type Stamp = a | b | c | d | e

@@ -89,11 +89,11 @@ fn Model.refusal(self, change: Edit) -> Refusal? {
     :translate(_, _, _, :empty) | :blank(_, _, :empty) => :empty_revision
     :translate(_, :en, _, _) | :blank(_, :en, _) => :source_language
     :translate(name, tongue, _, stamp) | :blank(name, tongue, stamp) => {
-      (_, revision) = @source(name) else return :no_source
+      if @source(name) is none { return :no_source }
       (_, stored) = @translation(name, tongue) else return none
       counting = @counting(name)
-      if counting.has(stored) and not counting.has(stamp) { return :outdated_translation }
-      if stored == revision and stamp != revision { :outdated_translation } else { none }
+      last_had = try counting.find_last_where(each => each == stored)
+      if counting[last_had..].has(stamp) { none } else { :outdated_translation }
     }
     :remove(_, _) => none
   }
