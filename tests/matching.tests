@@ -104,3 +104,20 @@ test "a header's languages follow the fallbacks" {
 test "what a refused language led to stays" {
   expect for_header("ca,es;q=0", [("ca", "es-ES"), ("es-ES", "fr")]) == "fr-FR"
 }
+
+test "kin from the reader's region go first" {
+  expect for_header("zh-Hant-TW", published: "en zh-HK zh-TW") == "zh-TW zh-HK"
+  expect for_header(each("zh-Hant", "zh-MO"), published: "en zh-HK zh-TW") == "zh-HK zh-TW"
+  expect for_header("zh-HK", published: "en zh-Hant-TW zh-Hant-HK") == "zh-Hant-HK zh-Hant-TW"
+  expect for_header("de-CH", published: "de-DE de-CH-1996 de-AT de-CH-1901")
+    == "de-CH-1996 de-CH-1901 de-DE de-AT"
+}
+
+test "only the first kin's region counts, even if that one is no anchor" {
+  published = "zh-HK zh-TW zh-yue-Hant"
+  expect for_header("zh-Hant,zh-Hant-TW", [], published) == "zh-HK zh-TW zh-yue-Hant"
+  expect for_header("zh-MO,zh-Hant-TW", [], published) == "zh-HK zh-TW zh-yue-Hant"
+  expect for_header("zh-Hans-HK,zh-Hant-TW", [], published) == "zh-TW zh-HK zh-yue-Hant"
+  expect for_header("zh-Hant-TW,en,zh-MO", [("zh-Hant-TW", "")], published)
+    == "zh-TW zh-HK zh-yue-Hant"
+}
