@@ -5,18 +5,20 @@ import multilingual { Fallbacks, Language, Reader }
 import ./merging { merged }
 
 // Two tags are kin if they have the same `kin`. `next` is where a tag leads if it has no entry.
-table Tongue | tag: Str     | kin: Str    | next: Str? {
-  es         | "es"         | "es"        | none
-  es_es      | "es-ES"      | "es"        | "es"
-  es_mx      | "es-MX"      | "es"        | "es"
-  est        | "est"        | "est"       | none
-  zh         | "zh"         | "Hans"      | none
-  zh_cn      | "zh-CN"      | "Hans"      | "zh"
-  zh_tw      | "zh-TW"      | "Hant"      | "zh-Hant"
-  zh_hant    | "zh-Hant"    | "Hant"      | none
-  zh_hant_hk | "zh-Hant-HK" | "Hant"      | "zh-Hant"
-  x_one      | "x-one"      | "x-one"     | none
-  x_one_two  | "x-one-two"  | "x-one-two" | "x-one"
+table Tongue | tag: Str     | kin: Str    | next: Str? | region: Str? {
+  es         | "es"         | "es"        | none       | none
+  es_es      | "es-ES"      | "es"        | "es"       | "ES"
+  es_mx      | "es-MX"      | "es"        | "es"       | "MX"
+  es_mx_x_es | "es-MX-x-es" | "es"        | "es-MX"    | "MX"
+  est        | "est"        | "est"       | none       | none
+  zh         | "zh"         | "Hans"      | none       | none
+  zh_cn      | "zh-CN"      | "Hans"      | "zh"       | "CN"
+  zh_tw      | "zh-TW"      | "Hant"      | "zh-Hant"  | "TW"
+  zh_hant    | "zh-Hant"    | "Hant"      | none       | none
+  zh_hant_tw | "zh-Hant-TW" | "Hant"      | "zh-Hant"  | "TW"
+  zh_hant_hk | "zh-Hant-HK" | "Hant"      | "zh-Hant"  | "HK"
+  x_one      | "x-one"      | "x-one"     | none       | none
+  x_one_two  | "x-one-two"  | "x-one-two" | "x-one"    | none
 }
 
 table Weight | spelling: Str | tenths: Int? {
@@ -95,9 +97,14 @@ fn World.chain(self) -> List<Tongue> {
   var chain = List<Tongue>()
   for tongue in first {
     chain.push(tongue)
-    for other in @published {
-      if not first.has(other) and @goes_after(other, first) == tongue { chain.push_unique(other) }
+    joining =
+      @published.filter(other => not first.has(other) and @goes_after(other, first) == tongue)
+    for other in joining {
+      first_kin = first.filter(each => each.kin == other.kin)[0]
+      if other.region is not none and other.region == first_kin.region { chain.push_unique(other) }
     }
+
+    for other in joining { chain.push_unique(other) }
   }
 
   if @counted().any(item => item.tongue is none and item.weight != :zero) {
