@@ -47,4 +47,4 @@ None.
 - Only a tag's shape is checked. Old and new codes for one language, such as iw and he, are different unless a fallback joins them.
 - For kinship, a tag's script is its first subtag of four characters that begins with a letter, after the language and before any extension. So zh-yue-Hant names one, and de-1996 and en-u-ca-thai don't.
 - A refusal goes by spelling, and not by kinship: `zh-TW;q=0` doesn't refuse zh-Hant, and `zh-TW,zh;q=0` does.
-- A language with an empty list of fallbacks is no anchor, but it still counts among the kin that directly follow one, and can itself join a chain as kin or by `*`.
+- A language with an empty list of fallbacks is no anchor, but it still counts among the kin that directly follow one, can be the first kin whose region goes first, and can itself join a chain as kin or by `*`.

@@ -121,9 +121,11 @@ The Belgian offer stays unseen until fr-BE is published. This program is demo/br
 
 **Kin.** Two tags are *kin* if they have the same first subtag, and the same script or none. Chinese (zh) that names no script counts as Hant if its second subtag is TW, HK or MO, and otherwise as Hans. No other script is guessed, so sr isn't kin to sr-Latn. A private tag, such as x-pseudo, is kin only to itself.
 
+**Regions.** A tag's *region* is its first subtag of two letters or three digits, after the language and before any extension. Tags without one get no priority by region.
+
 **The chain.**
 1. It starts as the chain of `Reader(preferences, fallbacks)`, except that zh-TW, zh-HK and zh-MO each lead to zh-Hant in place of zh, unless you gave that tag an entry.
-2. Each published language that isn't in that chain looks there for an *anchor*: its bare language (fr for fr-FR) if that's there and is kin, and otherwise its first kin. A language that you gave an empty list of fallbacks is no anchor. If it finds one, it goes after the anchor and any kin that directly follow it. Several at one place go in your order.
+2. Each published language that isn't in that chain looks there for an *anchor*: its bare language (fr for fr-FR) if that's there and is kin, and otherwise its first kin. A language that you gave an empty list of fallbacks is no anchor. If it finds one, it goes after the anchor and any kin that directly follow it. Of several at one place, those with the same region as their first kin in the starting chain go first, so `zh-Hant-TW` gets zh-TW before zh-HK. Otherwise your order holds.
 3. If `*` has a weight above 0, the remaining published languages go last, in your order.
 4. Every language that's unpublished or refused is dropped. What they led to stays.
 

@@ -78,6 +78,21 @@ internal fn Language.family(self) -> Family {
   Family { bare, script: if subtags.get(1) is some("TW" | "HK" | "MO") { "Hant" } else { "Hans" } }
 }
 
+// The first subtag of two letters or three digits, after the language and before any extension.
+internal fn Language.region(self) -> Text? {
+  for at, subtag in @tag.split('-').list() {
+    if subtag.size == 1 { break }
+    if at > 0 and is_region(subtag) { return subtag }
+  }
+
+  none
+}
+
+fn is_region(subtag: Str) -> Bool {
+  (subtag.size == 2 and subtag.bytes.all(byte => byte.is_letter()))
+    or (subtag.size == 3 and subtag.bytes.all(byte => byte.is_digit()))
+}
+
 // In the standard spelling, only a script has four characters and begins with a capital.
 fn is_script(subtag: Str) -> Bool { subtag.size == 4 and subtag[0] is 'A'..='Z' }
 

@@ -70,6 +70,15 @@ test "a private tag is kin only to itself" {
   expect not are_kin("x-pseudo", each("x-test", "x-pseudo-long"))
 }
 
+fn region_of(tag: Str) -> Text? { Language(tag).region() }
+
+test "a region is two letters or three digits, after the language and before any extension" {
+  expect region_of(each("zh-tw", "zh-Hant-TW", "zh-yue-TW", "zh-TW-HK", "zh-TW-x-hk")) == "TW"
+  expect region_of(each("es-419", "es-a1-419-MX")) == "419"
+  expect region_of(each("fr", "zh-Hant", "zh-yue", "de-1996", "de-12", "de-a12")) is none
+  expect region_of(each("en-u-ca", "en-x-419", "x-us")) is none
+}
+
 table Piece | spelling: Str {
   private   | "X"
   extension | "u"

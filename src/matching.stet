@@ -50,7 +50,8 @@ fn with_traditional_chinese(take fallbacks: Fallbacks) -> Fallbacks {
 const traditional_chinese = Language("zh-Hant")
 const traditional_regions = [Language("zh-TW"), Language("zh-HK"), Language("zh-MO")]
 
-// Lists the offered languages that a plain chain lacks, by the place in it that they go after.
+// Lists the offered languages that a plain chain lacks, by the place in it that they go after. At
+// each place, those with the same region as their first kin in that chain go first.
 fn place_kin(plain: Reader, offered: Set<Language>) -> Map<Int, List<Language>> {
   claim every _, kin in result {
     every language in kin { offered.has(language) and not plain.chain.has(language) }
@@ -59,18 +60,33 @@ fn place_kin(plain: Reader, offered: Set<Language>) -> Map<Int, List<Language>> 
   families = plain.chain.map(language => language.family())
   var kin_after = Map<Int, List<Language>>()
   for language in offered {
+    invariant every place, _ in kin_after { 0 <= place < families.size }
+
     if plain.chain.has(language) { continue }
     place = place_of(language.family(), plain, families) else continue
     kin_after.get_or_insert(place, []).push(language)
   }
 
+  for place, edit kin in kin_after {
+    region = first_region(families[place], plain, families) else continue
+    kin.sort_by(language => language.region() != region)
+  }
+
   kin_after
+}
+
+// The region of a family's first language in a plain chain, whether or not that can be an anchor.
+fn first_region(family: Family, plain: Reader, families: [Family]) -> Text? {
+  require families.size == plain.chain.size
+
+  plain.chain[try families.find(family)].region()
 }
 
 // Finds a family's anchor in a plain chain, and returns the last place in the run of kin that it
 // begins. `families` has the family of each language in that chain.
 fn place_of(family: Family, plain: Reader, families: [Family]) -> Int? {
   require families.size == plain.chain.size
+  claim if result is some(found) { 0 <= found < families.size }
 
   var anchor: Int? = none
   for at, language in plain.chain {
