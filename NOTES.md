@@ -29,6 +29,10 @@ None.
 - A record keeps its earlier source texts. So it and its JSON grow by one text for each revision, and withdrawn wording stays in them, though never in a result.
 - A critical field may be blank while that blank is current.
 - The work that `resolve` lists is what this reader lacked, and not the backlog of every language.
+- A correction can't be withdrawn, except by an ordinary edit to another revision. Undoing an ordinary edit doesn't restore the corrections that it ended.
+- `corrected` in JSON is taken on trust, and doesn't stop a forgotten revision from being reused.
+- Kin may come ahead of my own fallbacks: with `[en]` for pt-PT, a matched reader tries pt-BR before en.
+- A parent stands in for a form of it on the list of work, and the other way round, even if they aren't kin, as zh and zh-TW aren't.
 
 ## Other rules
 - A translation of "" is refused, since it could mean either missing or blank. Zero-width characters, such as U+200B, aren't white space, so a translation of only those is kept.

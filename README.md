@@ -119,7 +119,7 @@ The Belgian offer stays unseen until fr-BE is published. This program is demo/br
 - The *preferences* are the tags with a weight above 0, heaviest first, with ties in the header's order.
 - A language is *refused* if the header's longest tag that equals it, or begins it in whole subtags, has weight 0. So `es;q=0,es-MX` refuses es-ES and not es-MX. `*;q=0` refuses nothing.
 
-**Kin.** Two tags are *kin* if they have the same first subtag, and the same script or none. Chinese (zh) that names no script counts as Hant if its second subtag is TW, HK or MO, and otherwise as Hans. No other script is guessed, so sr isn't kin to sr-Latn. A private tag, such as x-pseudo, is kin only to itself.
+**Kin.** Two tags are *kin* if they have the same first subtag, and the same script or none. Chinese (zh) that names no script counts as Hant if its second subtag is TW, HK or MO, and otherwise as Hans. No other script is guessed, so sr isn't kin to sr-Latn. A private tag, such as x-pseudo, is kin only to itself. **If you publish Serbian by script, give sr a fallback to one that you publish,** such as `[sr-Cyrl]`, or a reader of `sr-RS,sr;q=0.9` gets no Serbian.
 
 **Regions.** A tag's *region* is its first subtag of two letters or three digits, after the language and before any extension. Tags without one get no priority by region.
 
@@ -129,10 +129,12 @@ The Belgian offer stays unseen until fr-BE is published. This program is demo/br
 3. If `*` has a weight above 0, the remaining published languages go last, in your order.
 4. Every language that's unpublished or refused is dropped. What they led to stays.
 
-The chain may be empty. The source text is still the last resort, even if its language is refused or unpublished. A matched reader resolves like any other, under every policy, so linked fields need the very same tag, and a blank stops the fallback to kin too.
+The chain may be empty. The source text is still the last resort, even if its language is refused or unpublished. A matched reader resolves like any other, under every policy, so linked fields need the very same tag, and a blank stops the fallback to kin too. **A critical field's blank reaches kin as well.** If you blank a warning in es-ES, a reader of es-AR whose chain begins there gets no warning, even if es-MX has one.
 
 ## Outdated translations
 A translation, blank or not, is outdated if its `made_from` differs from its field's `revision`, unless a correction (below) has kept it up to date. A revision is any text that isn't empty, such as a counter or a hash of the source text. A record keeps the source text of each revision that a field has had, and `set_source` refuses to give one of them a different text. Going back to an earlier text with its own revision is fine, and makes its translations current again.
+
+**For a critical field, use a hash of the source text as its revision.** With a counter, a draft and the final text can have the same number, and the draft's translation then passes as up to date.
 
 If one of a field's stored translations, blank or not, was made from a revision that's neither its present one nor an earlier one, the record can't know what text was translated. So `set_source` refuses that revision with `:translated_revision`. Use another, or remove those translations first. If you know that one is right, store it again after its source.
 
@@ -143,6 +145,8 @@ A translation that's up to date, or *current*, blank or not, is only replaced by
 | `:skip_outdated`, the default | never |
 | `:prefer_current` | only if no language in the reader's chain is up to date for its group |
 | `:allow_outdated` | whenever it's the first that's found |
+
+**The two lenient policies can show a draft's translation.** One that's made from a revision that the field hasn't had yet is only outdated, so readers may see it before you set its source.
 
 ## Corrections
 A *correction* is a source edit that you say doesn't change the meaning, such as fixing a typo. Make one with `correct_source`, which takes the same arguments as `set_source`.

@@ -121,3 +121,9 @@ test "only the first kin's region counts, even if that one is no anchor" {
   expect for_header("zh-Hant-TW,en,zh-MO", [("zh-Hant-TW", "")], published)
     == "zh-TW zh-HK zh-yue-Hant"
 }
+
+test "a fallback from sr leads to a published script" {
+  published = "en sr-Cyrl sr-Latn"
+  expect for_header("sr-RS,sr;q=0.9", [], published) == ""
+  expect for_header("sr-RS,sr;q=0.9", [("sr", "sr-Cyrl")], published) == "sr-Cyrl"
+}
