@@ -4,6 +4,7 @@ pub module
 
 import json { Json }
 import ./src/choice
+import ./src/corrected
 import ./src/fallbacks
 import ./src/language as languages
 import ./src/reader as readers
@@ -11,9 +12,6 @@ import ./src/record as records
 import ./src/rules
 import ./src/schema as schemas
 import ./src/work as works
-import ./src/corrected
-
-pub type Corrected = corrected.Corrected
 
 pub type Language = languages.Language
 pub type InvalidLanguage = languages.InvalidLanguage
@@ -21,6 +19,7 @@ pub type Fallbacks = fallbacks.Fallbacks
 pub type Reader = readers.Reader
 pub type Record = records.Record
 pub type Entry = records.Entry
+pub type Corrected = corrected.Corrected
 pub type Revision = records.Revision
 pub type Translation = records.Translation
 pub type RecordError = records.RecordError
