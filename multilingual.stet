@@ -71,6 +71,7 @@ pub fn resolve(
     every name: Text {
       result.values.has(name) == record.fields.has(name)
         and result.languages.has(name) == record.fields.has(name)
+        and if result.outdated.has(name) { record.fields.has(name) }
     }
   }
 

@@ -232,6 +232,13 @@ pub fn correction_keeps_every_language(
     same_best(before, record, group, reader.chain, policy)
   }
 
+  prove every field: Text { page.languages.has(field) == was.languages.has(field) }
+  prove every group in schema.groups {
+    every field in group {
+      group.has(critical) or page.languages.get(field.name) == was.languages.get(field.name)
+    }
+  }
+
   proof_only(
     every group in schema.groups {
       group.has(critical) or every field in group {
@@ -285,14 +292,28 @@ pub fn blanks_stay_blank(
 ) -> ProofOnly<Bool> {
   claim if succeeds { result }
 
-  values = resolve(record, schema, reader, policy).values
+  page = resolve(record, schema, reader, policy)
+  prove every group in schema.groups {
+    if reader.chain.first() is some(first)
+        and every field in group { rules.is_current(record, field, first) } {
+      rules.is_usable(record, group, first, false) and rules.is_usable(record, group, first, true)
+    }
+  }
+
+  prove every group in schema.groups {
+    if reader.chain.first() is some(first)
+        and every field in group { rules.is_current(record, field, first) } {
+      every field in group { page.languages.get(field.name) == first }
+    }
+  }
+
   proof_only(
     every group in schema.groups {
       if reader.chain.first() is some(first)
           and every field in group { rules.is_current(record, field, first) } {
         every field in group {
           if record.fields[field.name].translations[first].is_blank {
-            values[field.name].is_empty()
+            page.values[field.name].is_empty()
           }
         }
       }
@@ -383,6 +404,9 @@ pub fn unpublished_and_refused_stay_unseen(
   header = Header(accept_language)
   reader = Reader.match_header(accept_language, published, fallbacks)
   page = resolve(record, schema, reader, policy)
+  prove every name, _ in page.languages { record.fields.has(name) }
+  prove every _, shown in page.languages { shown == record.language or reader.chain.has(shown) }
+  prove every language in reader.chain { header.weights.get(language) != 0 }
   proof_only(
     (every name, shown in page.languages {
       (shown == record.language and page.values[name] == record.fields[name].text)
