@@ -248,6 +248,8 @@ For a matched reader, with any header or list, published languages and fallbacks
 
 No record has a translation that's only white space, however it was edited or read. Which characters are white space is only tested.
 
+A field's corrected revisions are handed to the JSON writer from least to most recent, and keep the order that the JSON reader gives them (src/corrected.stet). The text itself is only tested.
+
 `Schema` keeps the groups that it's given, and refuses them only if they repeat a name.
 
 ## Where the proofs stop
@@ -257,13 +259,13 @@ No record has a translation that's only white space, however it was edited or re
 - So is `corrected` in JSON. If you reword a field by editing its JSON, remove its `corrected`, or the old translations pass as up to date.
 - A record only knows the revisions that it has source text for, and those that its stored translations name. So it can't stop you from reusing a draft's revision for a different text, or an old revision once you've built the record afresh or read it from JSON without `earlier`. If a translation of the draft or the old text is stored after that, it passes as up to date.
 - The proofs about chains and work rely on `Language.parent`, which is only proved to cut a tag short at a hyphen. Which tags have a parent, which hyphen, and that a script is never dropped, are only tested.
-- A matched reader's proofs start from the tags and weights that were read. Reading those from the header's text is only tested. So are which tags are kin, and which languages join the chain besides the preferences, and where: fallbacks, kin and those that `*` lets in.
+- A matched reader's proofs start from the tags and weights that were read. Reading those from the header's text is only tested. So are which tags are kin, and which languages join the chain besides the preferences, and where: fallbacks, kin, their order by region, and those that `*` lets in.
 - All of them assume that memory doesn't run out.
 
 A record that's read from JSON is checked at run time. It's refused if it has a field without its `text` or `revision`, an empty revision, a translation into its source language, one that isn't clearly a text or a blank, or two texts for one revision.
 
 ## What's only tested
-Reading tags and what their errors say, which policy is the default, the order within an own chain and among the fallbacks at one place, whether a missing translation is listed when another form of its language could stand in, that no work is listed twice, the order of fields and of work, which reason a refusal gives, and reading and writing JSON, including the order of corrected revisions.
+Reading tags and what their errors say, which policy is the default, the order within an own chain and among the fallbacks at one place, whether a missing translation is listed when another form of its language could stand in, that no work is listed twice, the order of fields and of work, which reason a refusal gives, and reading and writing JSON.
 
 Three plain models check generated cases: tests/model.tests has chains and `resolve`, with fallbacks and tags of up to three subtags, tests/matching_model.tests has headers and matched chains, and tests/edits.tests has sequences of edits and corrections.
 

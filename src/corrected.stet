@@ -17,11 +17,26 @@ pub Corrected is Equal {
 }
 
 pub Corrected is StandIn {
-  fn stand_in(self) -> Set<Revision> { Set.of(@keys()) }
+  fn stand_in(self) -> Set<Revision> {
+    claim @is_in_order_of(result)
+
+    Set.of(@keys())
+  }
 
   fn from_stand_in(take revisions: Set<Revision>) -> Corrected? {
+    claim result is some(loaded) and loaded.is_in_order_of(old revisions)
+
     var corrected = Corrected()
-    for revision in revisions { corrected.add(revision) }
+    for at in 0..revisions.size {
+      invariant corrected.next_turn == at
+      invariant every each: Text {
+        corrected.turns.get(each)
+          == if revisions.position(each) is some(i) and i < at { i } else { none }
+      }
+
+      corrected.add(revisions.key_at(at))
+    }
+
     corrected
   }
 }
@@ -49,3 +64,13 @@ internal fn Corrected.add(edit self, revision: Revision) {
 }
 
 internal fn Corrected.remove(edit self, revision: Str) { _ = @turns.swap_remove(revision) }
+
+// Whether a set has just these revisions, from least to most recent.
+spec fn Corrected.is_in_order_of(self, listed: Set<Revision>) -> Bool {
+  every a: Text {
+    every b: Text {
+      @is_as_recent(a, b)
+        == (listed.position(a) is some(i) and listed.position(b) is some(j) and i >= j)
+    }
+  }
+}
