@@ -334,6 +334,30 @@ pub fn readers_order_is_kept(
 
   reader = Reader(preferences, fallbacks)
   languages = resolve(record, schema, reader, policy).languages
+  prove every group in schema.groups {
+    every at, wanted in preferences {
+      every shown: Language {
+        if rules.is_usable(record, group, wanted, false)
+            and rules.is_best(record, group, reader.chain, policy, shown) {
+          reader.chain.has(shown) and (preferences[..=at].has(shown) or not preferences.has(shown))
+        }
+      }
+    }
+  } by {
+    prove rules.is_usable(record, group, wanted, true)
+    prove shown == wanted or is_ahead(reader.chain, shown, wanted)
+  }
+
+  prove every group in schema.groups {
+    every wanted in preferences {
+      rules.is_usable(record, group, wanted, false) or any field in group {
+        record.fields.has(field.name)
+          and wanted != record.language
+          and not rules.is_current(record, field, wanted)
+      }
+    }
+  }
+
   proof_only(
     every group in schema.groups {
       every at, wanted in preferences {
@@ -446,13 +470,25 @@ pub fn backlog_is_whole(
   reader = Reader([language], fallbacks)
   prove reader.chain[0] == language
   prove reader.standalone.has(language)
-  work = resolve(record, schema, reader, policy).work
+  prove reader.chain.find(language) == 0
+  page = resolve(record, schema, reader, policy)
+  prove every group in schema.groups {
+    every field in group {
+      if record.fields.has(field.name) and language != record.language {
+        shown = page.languages[field.name]
+        rules.lists_work(page.work, record, field, reader, shown)
+          and (rules.is_current(record, field, language)
+            or rules.is_owed(record, field, reader, shown, language))
+      }
+    }
+  }
+
   proof_only(
     every group in schema.groups {
       every field in group {
         if record.fields.has(field.name) and language != record.language {
           rules.is_current(record, field, language)
-            or any item in work { item.field == field.name and item.language == language }
+            or any item in page.work { item.field == field.name and item.language == language }
         }
       }
     }

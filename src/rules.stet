@@ -30,7 +30,8 @@ pub spec fn is_outdated(record: Record, field: Field, language: Language) -> Boo
 
 // Whether a field has a translation in a language, blank or not, that's up to date for readers.
 pub spec fn is_current(record: Record, field: Field, language: Language) -> Bool {
-  record.translation(field.name, language) is not none and not is_outdated(record, field, language)
+  entry = record.fields.get(field.name) else return false
+  entry.translations.has(language) and not is_outdated(record, field, language)
 }
 
 pub spec fn is_usable(
