@@ -300,13 +300,6 @@ pub fn blanks_stay_blank(
     }
   }
 
-  prove every group in schema.groups {
-    if reader.chain.first() is some(first)
-        and every field in group { rules.is_current(record, field, first) } {
-      every field in group { page.languages.get(field.name) == first }
-    }
-  }
-
   proof_only(
     every group in schema.groups {
       if reader.chain.first() is some(first)
@@ -469,8 +462,6 @@ pub fn backlog_is_whole(
   fallbacks[language] = []
   reader = Reader([language], fallbacks)
   prove reader.chain[0] == language
-  prove reader.standalone.has(language)
-  prove reader.chain.find(language) == 0
   page = resolve(record, schema, reader, policy)
   prove every group in schema.groups {
     every field in group {

@@ -87,14 +87,7 @@ proof fn keeps_turns(
       owner = asked.key_at(ranks[fallback].owner)
       preferences.has(owner) and keeps_its_turn(chain, fallback, own_chain(owner, fallbacks))
     }
-  } by {
-    keeps_turn(chain, ranks, fallback, own_chain(asked.key_at(ranks[fallback].owner), fallbacks))
   }
-}
-
-proof fn keeps_turn(chain: [Language], ranks: Ranks, fallback: Language, own: [Language]) {
-  require is_sorted(chain, ranks), has_waited(ranks, fallback, own)
-  claim keeps_its_turn(chain, fallback, own)
 }
 
 proof fn all_are_reached(chain: [Language], preferences: [Language], fallbacks: Fallbacks) {

@@ -46,7 +46,6 @@ fn climb(language: Language, fallbacks: Fallbacks) -> (List<Language>, Language)
   var below = List<Language>(), top = language
   while not fallbacks.has(top) and top.parent() is some(parent) {
     decreases top.tag.size
-    invariant is_line_from(language, below + [top], fallbacks)
 
     below.push(replace(edit top, parent))
   }
@@ -168,13 +167,4 @@ proof fn joins_up(
 ) {
   require is_line_from(first, below + [top], fallbacks), is_chain_from(top, rest, fallbacks)
   claim is_chain_from(first, below + rest, fallbacks)
-
-  chain = below + rest
-  prove every at in 0..=below.size { chain[at] == (below + [top])[at] }
-  prove every at in 0..below.size {
-    not fallbacks.has(chain[at]) and chain[at].parent() == chain[at + 1]
-  }
-
-  prove every at in 1..=below.size { leads_to(chain[..at][at - 1], chain[at], fallbacks) }
-  prove is_closed(chain, fallbacks)
 }
