@@ -80,6 +80,8 @@ A preference's *own chain* is the one that it would have alone. In it, each lang
 
 **Where your own lists overlap, you may have to name the whole order in the first.** With `[pt, es]` for gl and `[es, en]` for pt, gl's chain is gl, pt, en, es. To have es ahead of en, give gl `[pt, es, en]`.
 
+Making a reader takes time for each language of each own chain. That only shows if thousands of preferences each lead to thousands of fallbacks.
+
 ## Matching a browser's languages
 A *matched* reader is made from an Accept-Language header's value, or a list of preferences, and the languages that you publish. List those best first, and include your source languages. Repeats are ignored.
 ```stet
@@ -225,7 +227,7 @@ For every edit of a record (src/record.stet and proved.stet), where "up to date"
 - What's accepted is stored as given, and what's refused changes nothing. `remove_translation` removes and returns the one that it's asked for.
 - No edit changes any other translation. Only `set_source` and `correct_source` change a source text, a revision or which revisions are up to date, and only their own field's. Given the present revision, they change nothing.
 - An outdated translation only becomes up to date if its field goes back to the revision that it was made from, with the very text that the record had for that revision.
-- No edit replaces an up-to-date translation, blank or not, with one that isn't. After any edits, it's only replaced by one of the same revision, or of one that the field has been given since.
+- No edit replaces an up-to-date translation, blank or not, with one that isn't. After any edits, it's only replaced by one of the same revision, or of one that the field has been given since it had that one.
 - After a correction, a field's up-to-date revisions are exactly those from before and the one that it gave, which is now the most recent. The others keep their order. Until its first correction, and after `set_source` with another revision, only its present revision is up to date.
 - A correction under a new revision changes neither the language that any reader gets for any field, nor which fields are reported as outdated. If the corrected field is critical, that holds outside its group.
 - If you change a critical field's text, in any number of edits or corrections, no translation of the revision that you started from is shown, even one that arrives late.
