@@ -2,7 +2,7 @@
 
 import json
 import multilingual { Field, Language, Policy, Record, RecordError, Refusal, Schema, resolve }
-import ./listing { reader_of }
+import ./listing { listing_schema, reader_of, summary }
 
 const french = Language("fr")
 const german = Language("de")
@@ -28,7 +28,6 @@ fn kettle() -> Record {
   record
 }
 
-// All that a reader gets: each value with its language, then what's outdated, and then the work.
 fn page(
   record: Record,
   tags: Str,
@@ -40,10 +39,7 @@ fn page(
     [Field { name: "offer" }],
   ])
 
-  resolved = resolve(record, schema, reader_of(tags), policy)
-  resolved.values.map((name, text) => "{resolved.languages[name]}: {text}")
-    + resolved.outdated.map(name => "outdated: {name}")
-    + resolved.work.map(item => "to do: {item.field} {item.need} {item.language} {item.revision}")
+  summary(resolve(record, schema, reader_of(tags), policy))
 }
 
 const all_french: List<Text> = ["fr: Bouilloire", "fr: Rapide", "fr: "]
@@ -73,6 +69,22 @@ test "a critical field keeps no translation through a correction" {
     == ["en: Kettle", "en: Fast", "fr: ", "to do: title outdated fr 3"]
   expect page(kettle(), "de", policy, is_critical: true)
     == ["en: Kettle", "en: Fast", "de: Gratis", "to do: title outdated de 3"]
+}
+
+test "a corrected warning's translation is outdated for readers, but up to date for edits" {
+  var record = Record(Language("en"))
+  record.set_source("warning", "Max 2 l", revision: "0")
+  record.set_source("warning", "Max 2l", revision: "1")
+  record.set_translation("warning", french, "2 l maximum", made_from: "1")
+  record.correct_source("warning", "Max 1 l", revision: "2")
+  expected: List<Text> = ["en: Max 1 l", "to do: warning outdated fr 2"]
+
+  refusal = RecordError { field: "warning", reason: :outdated_translation }
+  expect record.set_translation("warning", french, "Ancien", made_from: "0") fails refusal
+  expect summary(resolve(record, listing_schema(), reader_of("fr"))) == expected
+
+  expect record.set_translation("warning", french, "2 litres", made_from: "1") succeeds
+  expect summary(resolve(record, listing_schema(), reader_of("fr"))) == expected
 }
 
 test "an ordinary edit to another revision ends the corrections" {

@@ -1,6 +1,6 @@
 import json
 import multilingual { Language, Record, RecordError, resolve }
-import ./listing { listing, listing_schema, reader_of }
+import ./listing { listing, listing_schema, reader_of, summary }
 
 fn with_translations(translations: Str) -> Text {
   `{"language":"en","fields":{"warning":{"text":"Hot","revision":"2","translations":{`
@@ -127,4 +127,24 @@ test "a field's corrected revisions are written until an ordinary edit ends them
   expect json.decode_strict<Record>(written.replace(`["1"]`, `[""]`)) fails json.Error { .. }
   record.set_source("title", "Urn", revision: "3")
   expect not json.encode(record).contains("corrected")
+}
+
+fn title_with(member: Str) -> Text {
+  `{"language":"en","fields":{"title":{"text":"Kettle","revision":"1",` + member + "}}}"
+}
+
+expect refusal_of(title_with(`"earlier":{"1":"Pot"}`))
+  == "can't have a field's present revision among its earlier ones"
+
+test "an empty list of corrected revisions is written back as it was read" {
+  record = json.decode_strict<Record>(title_with(`"corrected":[]`))
+  expect json.encode(record) == title_with(`"translations":{},"earlier":{},"corrected":[]`)
+}
+
+test "a forgotten revision can be reused, even if it's among the corrected ones" {
+  saved = `{"language":"en","fields":{"warning":{"text":"Hot","revision":"2","corrected":["1"]}}}`
+  var record = json.decode_strict<Record>(saved)
+  record.set_source("warning", "Do not immerse.", revision: "1")
+  expect summary(resolve(record, listing_schema(), reader_of("fr")))
+    == ["en: Do not immerse.", "to do: warning missing fr 1"]
 }

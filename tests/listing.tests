@@ -1,17 +1,18 @@
 // The product listing that the example tests share.
 
-import multilingual { Field, Language, Reader, Record, Schema }
+import multilingual { Field, Language, Reader, Record, Resolved, Schema }
 
 pub fn listing_schema() -> Schema {
   Schema([
     [Field { name: "title" }, Field { name: "subtitle" }],
     [Field { name: "description" }],
+    [Field { name: "offer" }],
     [Field { name: "warning", is_critical: true }],
   ])
 }
 
-// Every field is at revision 2. Each translation is a field, a language and the revision that it
-// was made from, and its text is like "title in fr".
+// It has every field but the offer, at revision 2. Each translation is a field, a language and the
+// revision that it was made from, and its text is like "title in fr".
 pub fn listing(translations: [(Str, Str, Str)], source: Str = "en") -> Record {
   var record = Record(Language(source))
   for field in ["title", "subtitle", "description", "warning"] {
@@ -26,3 +27,10 @@ pub fn listing(translations: [(Str, Str, Str)], source: Str = "en") -> Record {
 }
 
 pub fn reader_of(tags: Str) -> Reader { Reader(tags.words().list().map(tag => Language(tag))) }
+
+// All that a reader gets: each value with its language, then what's outdated, and then the work.
+pub fn summary(page: Resolved) -> List<Text> {
+  page.values.map((name, text) => "{page.languages[name]}: {text}")
+    + page.outdated.map(name => "outdated: {name}")
+    + page.work.map(item => "to do: {item.field} {item.need} {item.language} {item.revision}")
+}

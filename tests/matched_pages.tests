@@ -3,6 +3,7 @@
 import multilingual {
   Fallbacks, Field, Language, Policy, Reader, Record, Resolved, Schema, resolve,
 }
+import ./listing { listing_schema, summary }
 
 fn kettle() -> Record {
   var record = Record(Language("en-US"))
@@ -84,4 +85,22 @@ test "kin with an empty list of fallbacks need their own translations" {
   expect lacking(matched("fr", "fr-CA fr", fallbacks)) == ["fr"]
   fallbacks[Language("fr-CA")] = []
   expect lacking(matched("fr", "fr-CA fr", fallbacks)) == ["fr", "fr-CA"]
+}
+
+test "a critical field's blank reaches kin" {
+  var record = Record(Language("en"))
+  record.set_source("warning", "Hot", revision: "1")
+  record.set_blank("warning", Language("es-ES"), made_from: "1")
+  record.set_translation("warning", Language("es-MX"), "Caliente", made_from: "1")
+  expect summary(resolve(record, listing_schema(), matched("es-AR", "en es-ES es-MX")))
+    == ["es-ES: "]
+}
+
+test "a parent stands in for a form of it, even if they aren't kin" {
+  var record = Record(Language("en"))
+  record.set_source("title", "Kettle", revision: "1")
+  record.set_translation("title", Language("zh"), "水壶", made_from: "1")
+  reader = matched("zh-TW,zh;q=0.9", "en zh zh-TW")
+  expect reader.chain == [Language("zh-TW"), Language("zh")]
+  expect summary(resolve(record, listing_schema(), reader)) == ["zh: 水壶"]
 }

@@ -101,6 +101,10 @@ test "a header's languages follow the fallbacks" {
   expect for_header("pt-PT,pt,en", [("pt-PT", "")]) == "pt-BR en-US"
 }
 
+test "kin may come ahead of a language's own fallbacks" {
+  expect for_header("pt-PT", [("pt-PT", "en")], "en pt-PT pt-BR") == "pt-PT pt-BR en"
+}
+
 test "what a refused language led to stays" {
   expect for_header("ca,es;q=0", [("ca", "es-ES"), ("es-ES", "fr")]) == "fr-FR"
 }

@@ -1,5 +1,5 @@
 import multilingual { Field, Language, Policy, Record, RecordError, Resolved, Schema, resolve }
-import ./listing { listing, listing_schema, reader_of }
+import ./listing { listing, listing_schema, reader_of, summary }
 
 fn resolved_for(record: Record, tags: Str, policy: Policy) -> Resolved {
   resolve(record, listing_schema(), reader_of(tags), policy)
@@ -112,4 +112,14 @@ test "an outdated critical field takes its group along, but doesn't make the oth
   expect resolved.values["description"] == "description in de"
   expect resolved.values["warning"] == "warning in de"
   expect resolved.outdated.keys() == ["description"]
+}
+
+test "only the lenient policies show a draft's translation" {
+  var record = Record(Language("en"))
+  record.set_source("offer", "Free delivery", revision: "1")
+  record.set_translation("offer", Language("fr"), "Moitié prix", made_from: "2")
+  expect summary(resolve(record, listing_schema(), reader_of("fr")))
+    == ["en: Free delivery", "to do: offer outdated fr 1"]
+  expect summary(resolved_for(record, "fr", each(Policy.prefer_current, Policy.allow_outdated)))
+    == ["fr: Moitié prix", "outdated: offer", "to do: offer outdated fr 1"]
 }

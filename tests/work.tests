@@ -1,5 +1,5 @@
 import multilingual { Language, Policy, Reader, Record, Work, resolve }
-import ./listing { listing, listing_schema, reader_of }
+import ./listing { listing, listing_schema, reader_of, summary }
 
 fn work_for(record: Record, tags: Str, policy: Policy = :skip_outdated) -> List<Text> {
   work = resolve(record, listing_schema(), reader_of(tags), policy).work
@@ -78,4 +78,11 @@ test "a language has a backlog even if the source is in a regional form of it" {
   reader = Reader([published], Map.of_pairs([(published, [])]))
   expect resolve(listing([], source), listing_schema(), reader).work.map(item => item.field)
     == ["warning", "title", "subtitle", "description"]
+}
+
+test "an empty source text still needs its translations" {
+  var record = Record(Language("en"))
+  record.set_source("title", "", revision: "1")
+  expect summary(resolve(record, listing_schema(), reader_of("fr")))
+    == ["en: ", "to do: title missing fr 1"]
 }

@@ -1,0 +1,46 @@
+// What the errors of edits, schemas and `resolve` say.
+
+import multilingual { Field, Language, Record, Schema, resolve }
+import ./listing { reader_of }
+
+fn title_only() -> Record {
+  var record = Record(Language("en"))
+  record.set_source("title", "Kettle", revision: "1")
+  record
+}
+
+fn source_error(text: Str, revision: Str) -> Text? {
+  var record = title_only()
+  record.set_source("title", text, revision) catch e { return "{e}" }
+  none
+}
+
+test "a source text that's refused says why" {
+  expect source_error("Kettle", "") == `the field "title" was given an empty revision`
+  expect source_error("Urn", "1")
+    == `the field "title" needs a new revision for its new source text`
+}
+
+fn translation_error(tag: Str, text: Str) -> Text? {
+  var record = title_only()
+  record.set_translation("title", Language(tag), text, made_from: "1") catch e { return "{e}" }
+  none
+}
+
+test "a translation that's refused says why" {
+  expect translation_error("fr", "")
+    == `the field "title" was given an empty translation: leave it out, or use set_blank`
+  expect translation_error("en", "Urn")
+    == `the field "title" can't be translated into the language of its source`
+}
+
+fn schema_error(groups: List<List<Field>>) -> Text? {
+  _ = resolve(title_only(), Schema(groups), reader_of("fr")) catch e { return "{e}" }
+  none
+}
+
+test "a schema has to list a record's field exactly once, and its errors say so" {
+  title = Field { name: "title" }
+  expect schema_error([]) == `the field "title" isn't in the schema`
+  expect schema_error([[title], [title]]) == `the field "title" is in the schema twice`
+}
