@@ -88,7 +88,8 @@ pub fn resolve(
       every field in group {
         if result.languages.get(field.name) is some(language) {
           rules.is_best(record, group, reader.chain, policy, language)
-            and result.outdated.has(field.name) == rules.is_outdated(record, field, language)
+            and result.outdated.has(field.name)
+              == rules.is_outdated_for_readers(record, field, language)
         }
       }
     }
@@ -124,10 +125,13 @@ pub fn resolve(
       values.has(done) and rules.says(record, done, language, values[done])
     }
 
+    // Of the translations that are shown, these are exactly the ones that are outdated for readers,
+    // since `choose` only lets a critical field show one of its present revision.
     invariant every done: Text {
       outdated.has(done)
         == (language_of.get(done) is some(language)
-          and rules.is_outdated(record, Field { name: done }, language))
+          and record.translation(done, language) is some(shown)
+          and not record.is_present_or_corrected(done, shown.made_from))
     }
 
     language = chosen[schema.group_of.get(name) else fail UnknownField { name }]
@@ -137,9 +141,7 @@ pub fn resolve(
     } else {
       translation = entry.translations[language]
       values[name] = translation.text
-
-      // A critical field's language was chosen to be up to date, so it needs no stricter test here.
-      if entry.is_outdated(translation) { outdated.add(name) }
+      if not entry.is_present_or_corrected(translation.made_from) { outdated.add(name) }
     }
   }
 

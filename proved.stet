@@ -51,7 +51,7 @@ pub fn critical_fields_are_current(
               and if field.is_critical {
                 translation.made_from == entry.revision
               } else {
-                record.counts(field.name, translation.made_from)
+                record.is_present_or_corrected(field.name, translation.made_from)
               }
           } else {
             shown == entry.text
@@ -131,7 +131,9 @@ pub fn rewording_outlasts_corrections(
     invariant record.text_at(name, revision) == text
     invariant if before.fields.get(name)?.revision != revision {
       every other: Text {
-        if record.counts(name, other) { other == revision or gives(later[..at], name, other) }
+        if record.is_present_or_corrected(name, other) {
+          other == revision or gives(later[..at], name, other)
+        }
       }
     }
 
@@ -179,7 +181,7 @@ pub fn older_text_replaces_nothing(
   before = copy record
   apply(edit record, late) catch _ {}
   proof_only(
-    if before.is_current(name, language)
+    if before.is_up_to_date_for_edits(name, language)
         and before.translation(name, language)?.made_from == revision
         and record.translation(name, language) is some(stored) {
       stored.made_from == revision or gives(edits, name, stored.made_from)
@@ -251,7 +253,8 @@ pub fn correction_keeps_every_language(
 
 spec fn lacks_the_same(a: Record, b: Record, field: Field) -> Bool {
   every language: Language {
-    rules.is_outdated(a, field, language) == rules.is_outdated(b, field, language)
+    rules.is_outdated_for_readers(a, field, language)
+        == rules.is_outdated_for_readers(b, field, language)
       and rules.is_missing(a, field.name, language) == rules.is_missing(b, field.name, language)
   }
 }
@@ -295,7 +298,7 @@ pub fn blanks_stay_blank(
   page = resolve(record, schema, reader, policy)
   prove every group in schema.groups {
     if reader.chain.first() is some(first)
-        and every field in group { rules.is_current(record, field, first) } {
+        and every field in group { rules.is_up_to_date_for_readers(record, field, first) } {
       rules.is_usable(record, group, first, false) and rules.is_usable(record, group, first, true)
     }
   }
@@ -303,7 +306,7 @@ pub fn blanks_stay_blank(
   proof_only(
     every group in schema.groups {
       if reader.chain.first() is some(first)
-          and every field in group { rules.is_current(record, field, first) } {
+          and every field in group { rules.is_up_to_date_for_readers(record, field, first) } {
         every field in group {
           if record.fields[field.name].translations[first].is_blank {
             page.values[field.name].is_empty()
@@ -346,7 +349,7 @@ pub fn readers_order_is_kept(
       rules.is_usable(record, group, wanted, false) or any field in group {
         record.fields.has(field.name)
           and wanted != record.language
-          and not rules.is_current(record, field, wanted)
+          and not rules.is_up_to_date_for_readers(record, field, wanted)
       }
     }
   }
@@ -356,7 +359,7 @@ pub fn readers_order_is_kept(
       every at, wanted in preferences {
         if every field in group {
           if record.fields.has(field.name) and wanted != record.language {
-            rules.is_current(record, field, wanted)
+            rules.is_up_to_date_for_readers(record, field, wanted)
           }
         } {
           every field in group {
@@ -468,7 +471,7 @@ pub fn backlog_is_whole(
       if record.fields.has(field.name) and language != record.language {
         shown = page.languages[field.name]
         rules.lists_work(page.work, record, field, reader, shown)
-          and (rules.is_current(record, field, language)
+          and (rules.is_up_to_date_for_readers(record, field, language)
             or rules.is_owed(record, field, reader, shown, language))
       }
     }
@@ -478,7 +481,7 @@ pub fn backlog_is_whole(
     every group in schema.groups {
       every field in group {
         if record.fields.has(field.name) and language != record.language {
-          rules.is_current(record, field, language)
+          rules.is_up_to_date_for_readers(record, field, language)
             or any item in page.work { item.field == field.name and item.language == language }
         }
       }

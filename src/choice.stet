@@ -41,6 +41,6 @@ fn can_show(record: Record, field: Field, language: Language, allows_outdated: B
   // A field that this record doesn't have can't hold its group back.
   entry = record.fields.get(field.name) else return true
   translation = entry.translations.get(language) else return false
-  not entry.is_outdated(translation, field.is_critical)
+  not entry.is_outdated_for_readers(translation, field.is_critical)
     or (allows_outdated and not field.is_critical)
 }

@@ -65,6 +65,9 @@ internal fn Corrected.add(edit self, revision: Revision) {
 
 internal fn Corrected.remove(edit self, revision: Str) { _ = @turns.swap_remove(revision) }
 
+// What claims say in place of `has`, so that they judge it too.
+internal spec fn Corrected.includes(self, revision: Str) -> Bool { @turns.has(revision) }
+
 // Whether a set has just these revisions, from least to most recent.
 spec fn Corrected.is_in_order_of(self, listed: Set<Revision>) -> Bool {
   every a: Text {

@@ -1,12 +1,14 @@
 // A record's source text and its translations.
 
+part old_names
+
 import json { Json }
 import ./corrected { Corrected }
 import ./language { Language }
 
 // Names one version of a field's source text. It may be a counter, a date or a hash, since
 // revisions are only compared for equality. It can't be empty, or two revisions that were both
-// left unset would make an outdated translation look current.
+// left unset would make an outdated translation look up to date.
 pub type Revision = Text where not it.is_empty(), "can't be empty"
 
 // Exports often write "" for a translation that's missing, so a blank has to say that it's meant.
@@ -25,24 +27,27 @@ pub data Entry {
   // The source text of each other revision that the field has had. One is kept even if nothing here
   // was made from it, since its translation may still be on its way.
   earlier: Map<Revision, Text> = Map(),
-  // The other revisions whose translations are up to date, since only corrections have followed
-  // them. It's none, and not empty, so that it's left out of an uncorrected field's JSON.
+  // The other revisions that only corrections have followed. It's none, and not empty, so that it's
+  // left out of an uncorrected field's JSON.
   corrected: Corrected? = none,
 }
 
-// Corrections keep none of a critical field's translations. Only a schema says which fields are
-// critical, so a record's edits treat them all as if they weren't.
-pub fn Entry.is_outdated(self, translation: Translation, is_critical: Bool = false) -> Bool {
-  if is_critical { translation.made_from != @revision } else { not @counts(translation.made_from) }
-}
-
-// Whether a translation that's made from this revision is up to date.
-fn Entry.counts(self, revision: Str) -> Bool {
+// Whether a revision is the field's present one, or only corrections have followed it.
+//
+// For edits, that's all that it takes for a translation of the revision to be up to date, since
+// only a schema says which fields are critical. Readers ask more of a critical field.
+pub fn Entry.is_present_or_corrected(self, revision: Str) -> Bool {
   revision == @revision or (@corrected is some(corrected) and corrected.has(revision))
 }
 
+// For readers, corrections keep none of a critical field's translations.
+pub fn Entry.is_outdated_for_readers(self, translation: Translation, is_critical: Bool) -> Bool {
+  if is_critical { return translation.made_from != @revision }
+  not @is_present_or_corrected(translation.made_from)
+}
+
 fn Entry.can_replace(self, stored: Translation, made_from: Str) -> Bool {
-  if made_from == @revision or @is_outdated(stored) { return true }
+  if made_from == @revision or not @is_present_or_corrected(stored.made_from) { return true }
   if stored.made_from == @revision { return false }
   @corrected is some(corrected) and corrected.is_as_recent(made_from, stored.made_from)
 }
@@ -74,7 +79,8 @@ fn Entry.drop_white_space(edit self) {
   )
 }
 
-// `language` is the language of the source text.
+// `language` is the language of the source text. The claims mean "up to date" and "outdated" as
+// edits do, so they take no account of which fields are critical.
 pub type Record { pub readonly language: Language, pub readonly fields: Map<Text, Entry> }
   // Otherwise a field would have two texts in that language.
   claim every _, entry in @fields { not entry.translations.has(@language) }
@@ -115,8 +121,8 @@ pub type Record { pub readonly language: Language, pub readonly fields: Map<Text
     every name: Text {
       every language: Language {
         if (old self).translation(name, language) is some(stored)
-            and not (old self).counts(name, stored.made_from)
-            and @counts(name, stored.made_from) {
+            and not (old self).is_present_or_corrected(name, stored.made_from)
+            and @is_present_or_corrected(name, stored.made_from) {
           (old self).text_at(name, stored.made_from) == @fields[name].text
         }
       }
@@ -135,12 +141,12 @@ pub type Record { pub readonly language: Language, pub readonly fields: Map<Text
     }
   }
 
-  // Otherwise storing a translation could make an outdated one pass as current.
+  // Otherwise storing a translation could make an outdated one pass as up to date.
   claim every method except [set_source, correct_source] {
     every name: Text { @has_same_source(old self, name) }
   }
 
-  // Until a field is corrected, only its present revision counts.
+  // Until a field is corrected, only translations of its present revision are up to date.
   claim every method except [correct_source] {
     every name: Text {
       if @is_corrected(name) { (old self).is_corrected(name) }
@@ -201,8 +207,8 @@ pub fn Record.new(take language: Language) -> Record {
 
 // Adds a field, or changes its source text. Its translations are kept, and those that weren't made
 // from this revision are now outdated. A revision that the field has ever had for another text is
-// refused, since that text's translations would pass as current. So is one that only a translation
-// has named, since there's no telling what text that was made from.
+// refused, since that text's translations would pass as up to date. So is one that only a
+// translation has named, since there's no telling what text that was made from.
 pub fn Record.set_source(edit self, field: Str, text: Str, revision: Str) fails RecordError {
   claim succeeds == (old self).can_set_source(field, text, revision)
   claim if succeeds {
@@ -242,7 +248,8 @@ pub fn Record.correct_source(edit self, field: Str, text: Str, revision: Str) fa
   claim if (old self).fields.get(field)?.revision == revision { identical(self, old self) }
   claim if succeeds {
     every other: Text {
-      @counts(field, other) == (other == revision or (old self).counts(field, other))
+      @is_present_or_corrected(field, other)
+        == (other == revision or (old self).is_present_or_corrected(field, other))
     }
   }
 
@@ -269,8 +276,8 @@ pub fn Record.correct_source(edit self, field: Str, text: Str, revision: Str) fa
 }
 
 // Adds or replaces a translation. `made_from` is the revision that its translator worked from. A
-// current translation is only replaced by one of the same revision, or of a current one that the
-// field had more recently.
+// translation of the present or a corrected revision is only replaced by one of the same revision,
+// or of such a revision that the field had more recently.
 pub fn Record.set_translation(edit self, field: Str, language: Language, text: Str, made_from: Str)
     fails RecordError {
   claim succeeds == (not is_white_space(text) and (old self).can_store(field, language, made_from))
@@ -342,34 +349,35 @@ spec fn Record.can_store(self, field: Str, language: Language, made_from: Str) -
     and @gives_way(field, language, made_from)
 }
 
-// Whether a field's translations from this revision are up to date.
-pub spec fn Record.counts(self, name: Str, revision: Str) -> Bool {
+// Whether a revision is a field's present one, or only corrections have followed it.
+pub spec fn Record.is_present_or_corrected(self, name: Str, revision: Str) -> Bool {
   entry = @fields.get(name) else return false
   if entry.revision == revision { return true }
-  entry.corrected is some(corrected) and corrected.has(revision)
+  entry.corrected is some(corrected) and corrected.includes(revision)
 }
 
 pub spec fn Record.is_corrected(self, name: Str) -> Bool {
   @fields.get(name) is some(entry) and entry.corrected is not none
 }
 
-// Whether a field has a translation in a language, blank or not, that's up to date.
-pub spec fn Record.is_current(self, name: Str, language: Language) -> Bool {
-  @translation(name, language) is some(stored) and @counts(name, stored.made_from)
+// Whether a field has a translation in a language, blank or not, that edits protect as up to date.
+pub spec fn Record.is_up_to_date_for_edits(self, name: Str, language: Language) -> Bool {
+  @translation(name, language) is some(stored) and @is_present_or_corrected(name, stored.made_from)
 }
 
-// Whether both of a field's revisions count, and `a` is `b` or the field had it more recently.
+// Whether both revisions are present or corrected, and `a` is `b` or the field had it more
+// recently.
 pub spec fn Record.is_as_recent(self, name: Str, a: Str, b: Str) -> Bool {
   entry = @fields.get(name) else return false
-  if a == entry.revision { return @counts(name, b) }
+  if a == entry.revision { return @is_present_or_corrected(name, b) }
   b != entry.revision and entry.corrected is some(corrected) and corrected.is_as_recent(a, b)
 }
 
 // Whether what a field has in a language may be replaced by a translation of this revision.
 spec fn Record.gives_way(self, name: Str, language: Language, made_from: Str) -> Bool {
   stored = @translation(name, language) else return true
-  if not @counts(name, stored.made_from) { return true }
-  @counts(name, made_from) and @is_as_recent(name, made_from, stored.made_from)
+  if not @is_present_or_corrected(name, stored.made_from) { return true }
+  @is_present_or_corrected(name, made_from) and @is_as_recent(name, made_from, stored.made_from)
 }
 
 // The source text that a field was given under a revision, if it has ever had that revision.

@@ -25,6 +25,15 @@ test "a translation of a revision that the record hasn't reached is outdated too
   expect record.is_title_outdated("de")
 }
 
+test "is_outdated takes a field not to be critical, unless it's told that it is" {
+  var record = kettle()
+  record.correct_source("title", "Kettle!", "2")
+  entry = record.fields["title"]
+  french = entry.translations[Language("fr")]
+  expect not entry.is_outdated(french)
+  expect entry.is_outdated(french, is_critical: true)
+}
+
 test "new text needs a new revision" {
   var record = kettle()
   record.set_source("title", "Kettle", "1")

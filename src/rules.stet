@@ -21,17 +21,18 @@ pub spec fn is_missing(record: Record, name: Text, language: Language) -> Bool {
   language != record.language and not entry.translations.has(language)
 }
 
-pub spec fn is_outdated(record: Record, field: Field, language: Language) -> Bool {
+// Corrections keep a translation up to date for readers, unless its field is critical.
+pub spec fn is_outdated_for_readers(record: Record, field: Field, language: Language) -> Bool {
   entry = record.fields.get(field.name) else return false
   translation = entry.translations.get(language) else return false
   translation.made_from != entry.revision
-    and (field.is_critical or not record.counts(field.name, translation.made_from))
+    and (field.is_critical or not record.is_present_or_corrected(field.name, translation.made_from))
 }
 
 // Whether a field has a translation in a language, blank or not, that's up to date for readers.
-pub spec fn is_current(record: Record, field: Field, language: Language) -> Bool {
+pub spec fn is_up_to_date_for_readers(record: Record, field: Field, language: Language) -> Bool {
   entry = record.fields.get(field.name) else return false
-  entry.translations.has(language) and not is_outdated(record, field, language)
+  entry.translations.has(language) and not is_outdated_for_readers(record, field, language)
 }
 
 pub spec fn is_usable(
@@ -42,7 +43,9 @@ pub spec fn is_usable(
 ) -> Bool {
   every field in group {
     not is_missing(record, field.name, language)
-      and if is_outdated(record, field, language) { allows_outdated and not field.is_critical }
+      and if is_outdated_for_readers(record, field, language) {
+        allows_outdated and not field.is_critical
+      }
   }
 }
 
@@ -73,7 +76,7 @@ pub spec fn is_needed(record: Record, group: [Field], item: Work) -> Bool {
     and record.fields.get(item.field)?.revision == item.revision
     and match item.need {
       :missing => is_missing(record, item.field, item.language)
-      :outdated => is_outdated(record, field, item.language)
+      :outdated => is_outdated_for_readers(record, field, item.language)
     }
 }
 
@@ -102,7 +105,7 @@ pub spec fn is_owed(
   language: Language,
 ) -> Bool {
   if not is_tried(reader.chain, shown, language) { return false }
-  is_outdated(record, field, language)
+  is_outdated_for_readers(record, field, language)
     or (is_missing(record, field.name, language) and not has_stand_in(reader, shown, language))
 }
 

@@ -98,7 +98,7 @@ fn work_for(record: Record, field: Field, language: Language) -> Work? {
   entry = try record.fields.get(field.name)
   need: Need = match entry.translations.get(language) {
     none => :missing
-    some(translation) => if entry.is_outdated(translation, field.is_critical) {
+    some(translation) => if entry.is_outdated_for_readers(translation, field.is_critical) {
       :outdated
     } else {
       return none
