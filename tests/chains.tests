@@ -1,11 +1,9 @@
 // Where fallbacks go among the languages that a reader asked for.
 
 import multilingual { Language, Reader }
-import ./matching { chain_of, fallbacks_of, languages }
+import ./helpers { chain_of, reader_of }
 
-fn plain(preferences: Str, rules: [(Str, Str)]) -> Text {
-  chain_of(Reader(languages(preferences), fallbacks_of(rules)))
-}
+fn plain(preferences: Str, rules: [(Str, Str)]) -> Text { chain_of(reader_of(preferences, rules)) }
 
 test "a fallback waits for each preference that's ahead of it in its own chain" {
   expect plain("fr-CA fr de", [("fr-CA", "fr en")]) == "fr-CA fr en de"

@@ -2,14 +2,10 @@
 
 import json
 import multilingual { Field, Language, Policy, Record, RecordError, Refusal, Schema, resolve }
-import ./listing { listing_schema, reader_of, summary }
+import ./helpers { french, german, page_for, read_back, reader_of, record_with, summary }
 
-const french = Language("fr")
-const german = Language("de")
-
-fn ketle() -> Record {
-  var record = Record(Language("en"))
-  record.set_source("title", "Pot", revision: "1")
+fn misspelled_kettle() -> Record {
+  var record = record_with("title", "Pot")
   record.set_translation("title", german, "Topf", made_from: "1")
   record.set_source("title", "Ketle", revision: "2")
   record.set_translation("title", french, "Bouilloire", made_from: "2")
@@ -22,52 +18,43 @@ fn ketle() -> Record {
   record
 }
 
-fn kettle() -> Record {
-  var record = ketle()
+fn corrected_kettle() -> Record {
+  var record = misspelled_kettle()
   record.correct_source("title", "Kettle", revision: "3")
   record
-}
-
-fn page(
-  record: Record,
-  tags: Str,
-  policy: Policy = :skip_outdated,
-  is_critical: Bool = false,
-) -> List<Text> {
-  schema = Schema([
-    [Field { name: "title", is_critical }, Field { name: "subtitle" }],
-    [Field { name: "offer" }],
-  ])
-
-  summary(resolve(record, schema, reader_of(tags), policy))
 }
 
 const all_french: List<Text> = ["fr: Bouilloire", "fr: Rapide", "fr: "]
 
 test "a correction keeps the translations that were up to date" {
-  record = kettle()
+  record = corrected_kettle()
   policy = each(Policy.all)
-  expect page(record, "fr", policy) == all_french
+  expect summary(page_for(record, "fr", policy)) == all_french
   expect record.translation("title", french)?.made_from == "2"
-  expect page(record, "en", policy) == ["en: Kettle", "en: Fast", "en: Free delivry"]
+  expect summary(page_for(record, "en", policy)) == ["en: Kettle", "en: Fast", "en: Free delivry"]
 }
 
 test "a correction doesn't revive an outdated translation" {
-  expect page(kettle(), "de")
+  expect summary(page_for(corrected_kettle(), "de"))
     == ["en: Kettle", "en: Fast", "de: Gratis", "to do: title outdated de 3"]
 }
 
 test "a blank stays blank through a correction" {
-  var record = ketle()
+  var record = misspelled_kettle()
   record.correct_source("offer", "Free delivery", revision: "2")
-  expect page(record, "fr de") == all_french
+  expect summary(page_for(record, "fr de")) == all_french
 }
 
 test "a critical field keeps no translation through a correction" {
+  critical_title = Schema([
+    [Field { name: "title", is_critical: true }, Field { name: "subtitle" }],
+    [Field { name: "offer" }],
+  ])
+
   policy = each(Policy.all)
-  expect page(kettle(), "fr", policy, is_critical: true)
+  expect summary(resolve(corrected_kettle(), critical_title, reader_of("fr"), policy))
     == ["en: Kettle", "en: Fast", "fr: ", "to do: title outdated fr 3"]
-  expect page(kettle(), "de", policy, is_critical: true)
+  expect summary(resolve(corrected_kettle(), critical_title, reader_of("de"), policy))
     == ["en: Kettle", "en: Fast", "de: Gratis", "to do: title outdated de 3"]
 }
 
@@ -81,58 +68,62 @@ test "a corrected warning's translation is outdated for readers, but up to date 
 
   refusal = RecordError { field: "warning", reason: :outdated_translation }
   expect record.set_translation("warning", french, "Ancien", made_from: "0") fails refusal
-  expect summary(resolve(record, listing_schema(), reader_of("fr"))) == expected
+  expect summary(page_for(record, "fr")) == expected
 
   expect record.set_translation("warning", french, "2 litres", made_from: "1") succeeds
-  expect summary(resolve(record, listing_schema(), reader_of("fr"))) == expected
+  expect summary(page_for(record, "fr")) == expected
 }
 
 test "an ordinary edit to another revision ends the corrections" {
-  var record = kettle()
+  var record = corrected_kettle()
   record.set_source("title", "Kettle", revision: "3")
-  expect page(record, "fr") == all_french
+  expect summary(page_for(record, "fr")) == all_french
   record.set_source("title", "Steel kettle", revision: "4")
-  expect page(record, "fr")
+  expect summary(page_for(record, "fr"))
     == ["en: Steel kettle", "en: Fast", "fr: ", "to do: title outdated fr 4"]
   record.set_source("title", "Kettle", revision: "3")
-  expect page(record, "fr") == ["en: Kettle", "en: Fast", "fr: ", "to do: title outdated fr 3"]
+  expect summary(page_for(record, "fr"))
+    == ["en: Kettle", "en: Fast", "fr: ", "to do: title outdated fr 3"]
   record.set_source("title", "Ketle", revision: "2")
-  expect page(record, "fr") == all_french
+  expect summary(page_for(record, "fr")) == all_french
 }
 
 test "an ordinary edit ends the corrections even if it goes back to one of them" {
-  var record = kettle()
+  var record = corrected_kettle()
   record.correct_source("title", "Kettle!", revision: "4")
   record.set_source("title", "Kettle", revision: "3")
-  expect page(record, "fr") == ["en: Kettle", "en: Fast", "fr: ", "to do: title outdated fr 3"]
+  expect summary(page_for(record, "fr"))
+    == ["en: Kettle", "en: Fast", "fr: ", "to do: title outdated fr 3"]
 }
 
 test "giving the present text and revision again changes nothing" {
-  var record = kettle()
+  var record = corrected_kettle()
   record.set_source("title", "Kettle", revision: "3")
   record.correct_source("title", "Kettle", revision: "3")
   record.correct_source("subtitle", "Fast", revision: "1")
-  expect record == kettle()
+  expect record == corrected_kettle()
 }
 
 test "a correction may go back to an earlier text, whose translations then count too" {
-  var record = kettle()
+  var record = corrected_kettle()
   record.correct_source("title", "Pot", revision: "1")
-  expect page(record, "de") == ["de: Topf", "de: Schnell", "de: Gratis"]
-  expect page(record, "fr") == all_french
+  expect summary(page_for(record, "de")) == ["de: Topf", "de: Schnell", "de: Gratis"]
+  expect summary(page_for(record, "fr")) == all_french
 }
 
 test "going back doesn't bring back the corrections that an ordinary edit ended" {
-  var record = kettle()
+  var record = corrected_kettle()
   record.set_source("title", "Steel kettle", revision: "4")
   record.correct_source("title", "Kettle", revision: "3")
-  expect page(record, "fr") == ["en: Kettle", "en: Fast", "fr: ", "to do: title outdated fr 3"]
+  expect summary(page_for(record, "fr"))
+    == ["en: Kettle", "en: Fast", "fr: ", "to do: title outdated fr 3"]
 }
 
 test "an earlier text under a new revision doesn't revive its translations" {
-  var record = ketle()
+  var record = misspelled_kettle()
   record.correct_source("title", "Pot", revision: "3")
-  expect page(record, "de") == ["en: Pot", "en: Fast", "de: Gratis", "to do: title outdated de 3"]
+  expect summary(page_for(record, "de"))
+    == ["en: Pot", "en: Fast", "de: Gratis", "to do: title outdated de 3"]
 }
 
 test "a correction that's refused changes nothing" {
@@ -145,7 +136,7 @@ test "a correction that's refused changes nothing" {
     ("colour", "Red", "", Refusal.empty_revision),
   )
 
-  var record = ketle()
+  var record = misspelled_kettle()
   record.set_translation("title", german, "Kocher", made_from: "9")
   before = copy record
   expect record.correct_source(field, text, revision) fails RecordError { field, reason }
@@ -155,12 +146,12 @@ test "a correction that's refused changes nothing" {
 const outdated_title = RecordError { field: "title", reason: :outdated_translation }
 
 test "corrections add up, even for translations that are stored afterwards" {
-  var record = kettle()
+  var record = corrected_kettle()
   record.correct_source("title", "Kettle!", revision: "4")
   record.set_translation("title", german, "Wasserkocher", made_from: "2")
-  expect page(record, "de") == ["de: Wasserkocher", "de: Schnell", "de: Gratis"]
+  expect summary(page_for(record, "de")) == ["de: Wasserkocher", "de: Schnell", "de: Gratis"]
   expect record.set_translation("title", french, "Marmite", made_from: "1") fails outdated_title
-  expect page(record, "fr") == all_french
+  expect summary(page_for(record, "fr")) == all_french
   record.set_translation("title", french, "Bouilloire !", made_from: "4")
   expect record.set_translation(
     "title",
@@ -168,81 +159,78 @@ test "corrections add up, even for translations that are stored afterwards" {
     "La bouilloire",
     made_from: "3",
   ) fails outdated_title
-  expect page(record, "fr") == ["fr: Bouilloire !", "fr: Rapide", "fr: "]
+  expect summary(page_for(record, "fr")) == ["fr: Bouilloire !", "fr: Rapide", "fr: "]
 }
 
 test "a translation of a corrected revision is only replaced by one that's as recent" {
-  var record = kettle()
+  var record = corrected_kettle()
   record.correct_source("title", "Kettle!", revision: "4")
   record.set_blank("title", french, made_from: "3")
-  expect page(record, "fr") == ["fr: ", "fr: Rapide", "fr: "]
+  expect summary(page_for(record, "fr")) == ["fr: ", "fr: Rapide", "fr: "]
   expect record.set_blank("title", french, made_from: each("1", "2", "9")) fails outdated_title
   record.set_translation("title", french, "Bouilloire", made_from: each("3", "4"))
-  expect page(record, "fr") == all_french
+  expect summary(page_for(record, "fr")) == all_french
 }
 
 test "a record that's read back keeps its corrections" {
-  var record = kettle()
+  var record = corrected_kettle()
   record.correct_source("offer", "Free delivery", revision: "2")
   loaded = json.decode_strict<Record>(json.encode(record))
-  expect page(loaded, "fr") == all_french
+  expect summary(page_for(loaded, "fr")) == all_french
   expect loaded == record
 }
 
 test "corrections are kept even if the earlier texts are forgotten" {
-  saved = json.encode(kettle())
+  saved = json.encode(corrected_kettle())
   forgotten = saved.replace(`,"earlier":{"1":"Pot","2":"Ketle"}`, "")
   expect forgotten != saved
   var record = json.decode_strict<Record>(forgotten)
-  expect page(record, "fr") == all_french
+  expect summary(page_for(record, "fr")) == all_french
   expect record.correct_source("title", "Urn", revision: each("1", "2")) fails RecordError {
     field: "title",
     reason: :translated_revision,
   }
 }
 
-fn blanked_offer() -> Record {
-  var record = Record(Language("en"))
-  record.set_source("offer", "Fre", revision: "1")
+fn twice_corrected_offer() -> Record {
+  var record = record_with("offer", "Fre")
   record.correct_source("offer", "Free", revision: "2")
   record.set_blank("offer", french, made_from: "2")
   record.correct_source("offer", "Free.", revision: "3")
   record
 }
 
-fn read_back(record: Record) -> Record { json.decode_strict<Record>(json.encode(record)) }
-
 const outdated_offer = RecordError { field: "offer", reason: :outdated_translation }
 
 test "a late translation can't replace a newer blank, even after another correction" {
-  var record = each(blanked_offer(), read_back(blanked_offer()))
+  var record = each(twice_corrected_offer(), read_back(twice_corrected_offer()))
   expect record.set_translation("offer", french, "Gratuit", made_from: "1") fails outdated_offer
-  expect page(record, "fr") == ["fr: "]
+  expect summary(page_for(record, "fr")) == ["fr: "]
   record.set_translation("offer", french, "Gratuit", made_from: "2")
-  expect page(record, "fr") == ["fr: Gratuit"]
+  expect summary(page_for(record, "fr")) == ["fr: Gratuit"]
 }
 
 test "a revision that a correction goes back to becomes the most recent" {
-  var edited = blanked_offer()
+  var edited = twice_corrected_offer()
   edited.correct_source("offer", "Fre", revision: "1")
   edited.correct_source("offer", "Free!", revision: "4")
   expect json.encode(edited).contains(`"corrected":["2","3","1"]`)
 
   var record = each(edited, read_back(edited))
   record.set_translation("offer", french, "Gratuit", made_from: "1")
-  expect page(record, "fr") == ["fr: Gratuit"]
+  expect summary(page_for(record, "fr")) == ["fr: Gratuit"]
 
   record.correct_source("offer", "Free", revision: "2")
   expect json.encode(record).contains(`"corrected":["3","1","4"]`)
 }
 
 fn with_corrected(listed: Str) -> Record {
-  json.decode_strict<Record>(json.encode(blanked_offer()).replace(`["1","2"]`, listed))
+  json.decode_strict<Record>(json.encode(twice_corrected_offer()).replace(`["1","2"]`, listed))
 }
 
 test "saved corrections are read in the order that they have" {
   var record = with_corrected(`["2","1"]`)
-  expect record != blanked_offer()
+  expect record != twice_corrected_offer()
   expect record.set_translation("offer", french, "Gratuit", made_from: "1") succeeds
   expect record.set_blank("offer", french, made_from: "2") fails outdated_offer
   expect with_corrected(`["1","2","1"]`) fails json.Error { .. }

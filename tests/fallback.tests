@@ -1,14 +1,14 @@
-import multilingual { Language, Record, UnknownField, resolve }
-import ./listing { listing, listing_schema, reader_of }
+import multilingual { Language, Record, UnknownField }
+import ./helpers { french, listing, page_for }
 
 // The languages of the title, the subtitle, the description and the warning.
 fn languages_for(record: Record, tags: Str) -> Text {
-  resolve(record, listing_schema(), reader_of(tags)).languages.map((_, each) => each.tag).join(" ")
+  page_for(record, tags).languages.map((_, each) => each.tag).join(" ")
 }
 
 test "each field comes from the first language that has it" {
   record = listing([("description", "fr", "2"), ("description", "de", "2"), ("warning", "de", "2")])
-  resolved = resolve(record, listing_schema(), reader_of("fr-CA de"))
+  resolved = page_for(record, "fr-CA de")
   expect resolved.values.into_list() == [
     ("title", "title in en"),
     ("subtitle", "subtitle in en"),
@@ -36,24 +36,24 @@ test "linked fields aren't split between a regional form and its parent" {
 
 test "a blank stops the fallback, and a missing translation continues it" {
   var record = listing([("description", "de", "2")])
-  record.set_blank("description", Language("fr"), made_from: "2")
-  expect resolve(record, listing_schema(), reader_of("fr de")).values["description"] == ""
+  record.set_blank("description", french, made_from: "2")
+  expect page_for(record, "fr de").values["description"] == ""
   expect languages_for(record, "fr de") == "en en fr en"
 
-  _ = record.remove_translation("description", Language("fr"))
+  _ = record.remove_translation("description", french)
   expect languages_for(record, "fr de") == "en en de en"
 }
 
 test "a blank completes a linked group" {
   var record = listing([("title", "fr", "2")])
-  record.set_blank("subtitle", Language("fr"), made_from: "2")
+  record.set_blank("subtitle", french, made_from: "2")
   expect languages_for(record, "fr") == "fr fr en en"
 }
 
 test "a blank is passed over with the rest of an incomplete group" {
   var record = listing([])
-  record.set_blank("subtitle", Language("fr"), made_from: "2")
-  expect resolve(record, listing_schema(), reader_of("fr")).values["subtitle"] == "subtitle in en"
+  record.set_blank("subtitle", french, made_from: "2")
+  expect page_for(record, "fr").values["subtitle"] == "subtitle in en"
 }
 
 test "an outdated translation is passed over, and takes its group with it" {
@@ -65,12 +65,12 @@ test "a record may leave out fields, even linked ones" {
   var record = Record(Language("en"))
   expect languages_for(record, "fr") == ""
   record.set_source("title", "Kettle", revision: "1")
-  record.set_translation("title", Language("fr"), "Bouilloire", made_from: "1")
+  record.set_translation("title", french, "Bouilloire", made_from: "1")
   expect languages_for(record, "fr") == "fr"
 }
 
 test "a field that the schema doesn't list is refused" {
   var record = listing([])
   record.set_source("warnings", "Hot", revision: "1")
-  expect resolve(record, listing_schema(), reader_of("fr")) fails UnknownField { name: "warnings" }
+  expect page_for(record, "fr") fails UnknownField { name: "warnings" }
 }

@@ -1,6 +1,6 @@
 import json
-import multilingual { Language, Record, RecordError, resolve }
-import ./listing { listing, listing_schema, reader_of, summary }
+import multilingual { Language, Record, RecordError }
+import ./helpers { french, listing, page_for, read_back, record_with, summary }
 
 fn with_translations(translations: Str) -> Text {
   `{"language":"en","fields":{"warning":{"text":"Hot","revision":"2","translations":{`
@@ -15,7 +15,7 @@ test "a record is read, and what it resolves to is written" {
     )
   )
 
-  expect json.encode(resolve(record, listing_schema(), reader_of("fr-CA")))
+  expect json.encode(page_for(record, "fr-CA"))
     == `{"values":{"warning":""},"languages":{"warning":"fr"},"outdated":[],"work":[`
       + `{"field":"warning","language":"fr-CA","need":"outdated","revision":"2","is_critical":true}]}`
 }
@@ -23,7 +23,7 @@ test "a record is read, and what it resolves to is written" {
 test "a record reads back as it was written" {
   var record = listing([("title", "pt-BR", "2"), ("warning", "zh-Hant", "1")])
   record.set_blank("subtitle", Language("pt-BR"), made_from: "2")
-  expect json.decode_strict<Record>(json.encode(record)) == record
+  expect read_back(record) == record
 }
 
 test "JSON can't bring in a translation whose meaning is unclear" {
@@ -58,7 +58,7 @@ test "only the translations that are white space are left out, even inside other
 test "a record that's read back still knows its earlier revisions" {
   var record = listing([])
   record.set_source("warning", "Gets hot", revision: "3")
-  var loaded = json.decode_strict<Record>(json.encode(record))
+  var loaded = read_back(record)
   expect loaded.set_source("warning", "Recalled", revision: "2") fails RecordError {
     reason: :reused_revision,
     ..,
@@ -103,10 +103,9 @@ test "JSON has to give each field its source text and its revision" {
 
 // Programs that read it strictly would refuse any other member.
 test "a record that was never corrected is written with just these members" {
-  var record = Record(Language("en"))
-  record.set_source("title", "Pot", revision: "1")
+  var record = record_with("title", "Pot")
   record.set_source("title", "Kettle", revision: "2")
-  record.set_blank("title", Language("fr"), made_from: "2")
+  record.set_blank("title", french, made_from: "2")
   record.set_source("offer", "Free", revision: "1")
   written = `{"language":"en","fields":{"title":{"text":"Kettle","revision":"2","translations":{`
     + `"fr":{"text":"","is_blank":true,"made_from":"2"}},"earlier":{"1":"Pot"}},`
@@ -117,8 +116,7 @@ test "a record that was never corrected is written with just these members" {
 }
 
 test "a field's corrected revisions are written until an ordinary edit ends them" {
-  var record = Record(Language("en"))
-  record.set_source("title", "Ketle", revision: "1")
+  var record = record_with("title", "Ketle")
   record.correct_source("title", "Kettle", revision: "2")
   written = `{"language":"en","fields":{"title":{"text":"Kettle","revision":"2","translations":{},`
     + `"earlier":{"1":"Ketle"},"corrected":["1"]}}}`
@@ -145,6 +143,5 @@ test "a forgotten revision can be reused, even if it's among the corrected ones"
   saved = `{"language":"en","fields":{"warning":{"text":"Hot","revision":"2","corrected":["1"]}}}`
   var record = json.decode_strict<Record>(saved)
   record.set_source("warning", "Do not immerse.", revision: "1")
-  expect summary(resolve(record, listing_schema(), reader_of("fr")))
-    == ["en: Do not immerse.", "to do: warning missing fr 1"]
+  expect summary(page_for(record, "fr")) == ["en: Do not immerse.", "to do: warning missing fr 1"]
 }

@@ -1,16 +1,7 @@
-import multilingual { Fallbacks, Language, Reader }
+import multilingual { Reader }
+import ./helpers { chain_of, fallbacks_of, languages, matched, usual_published }
 
-const usual = "en-US fr-FR de-DE es-ES es-MX pt-BR zh-Hans zh-Hant"
-
-pub fn languages(tags: Str) -> List<Language> { tags.words().list().map(tag => Language(tag)) }
-
-pub fn fallbacks_of(rules: [(Str, Str)]) -> Fallbacks {
-  Map.of(rules, ((tag, listed)) => (Language(tag), languages(listed)))
-}
-
-pub fn chain_of(reader: Reader) -> Text { reader.chain.map(language => language.tag).join(" ") }
-
-fn for_list(preferences: Str, rules: [(Str, Str)] = [], published: Str = usual) -> Text {
+fn for_list(preferences: Str, rules: [(Str, Str)] = [], published: Str = usual_published) -> Text {
   chain_of(
     Reader.match_preferences(languages(preferences), languages(published), fallbacks_of(rules))
   )
@@ -43,8 +34,8 @@ test "a language with no fallbacks is no anchor, but is still kin" {
   expect for_list("es-MX", [("es-MX", "")]) == "es-MX"
 }
 
-fn for_header(header: Str, rules: [(Str, Str)] = [], published: Str = usual) -> Text {
-  chain_of(Reader.match_header(header, languages(published), fallbacks_of(rules)))
+fn for_header(header: Str, rules: [(Str, Str)] = [], published: Str = usual_published) -> Text {
+  chain_of(matched(header, rules, published))
 }
 
 test "an ordinary header is matched" {

@@ -1,16 +1,10 @@
 // What the errors of edits, schemas and `resolve` say.
 
-import multilingual { Field, Language, Record, Schema, resolve }
-import ./listing { reader_of }
-
-fn title_only() -> Record {
-  var record = Record(Language("en"))
-  record.set_source("title", "Kettle", revision: "1")
-  record
-}
+import multilingual { Field, Language, Schema, resolve }
+import ./helpers { reader_of, record_with }
 
 fn source_error(text: Str, revision: Str) -> Text? {
-  var record = title_only()
+  var record = record_with("title", "Kettle")
   record.set_source("title", text, revision) catch e { return "{e}" }
   none
 }
@@ -22,7 +16,7 @@ test "a source text that's refused says why" {
 }
 
 fn translation_error(tag: Str, text: Str) -> Text? {
-  var record = title_only()
+  var record = record_with("title", "Kettle")
   record.set_translation("title", Language(tag), text, made_from: "1") catch e { return "{e}" }
   none
 }
@@ -35,7 +29,10 @@ test "a translation that's refused says why" {
 }
 
 fn schema_error(groups: List<List<Field>>) -> Text? {
-  _ = resolve(title_only(), Schema(groups), reader_of("fr")) catch e { return "{e}" }
+  _ = resolve(record_with("title", "Kettle"), Schema(groups), reader_of("fr")) catch e {
+    return "{e}"
+  }
+
   none
 }
 

@@ -1,18 +1,8 @@
 // Edits that arrive out of order, such as a source after its translation.
 
 import json
-import multilingual { Field, Language, Policy, Record, RecordError, Resolved, Schema, resolve }
-import ./listing { reader_of }
-
-const french = Language("fr")
-const german = Language("de")
-
-fn page_for(record: Record, tags: Str, policy: Policy = :skip_outdated) -> Resolved {
-  schema = Schema([[Field { name: "warning", is_critical: true }], [Field { name: "offer" }]])
-  resolve(record, schema, reader_of(tags), policy)
-}
-
-fn shown(page: Resolved, field: Str) -> Text { "{page.languages[field]}: {page.values[field]}" }
+import multilingual { Language, Record, RecordError }
+import ./helpers { french, german, page_for, record_with, shown, to_do }
 
 test "new text can't take a revision that only a translation has named" {
   var record = Record(Language("en"))
@@ -23,17 +13,14 @@ test "new text can't take a revision that only a translation has named" {
     reason: :translated_revision,
   }
 
-  expect shown(page_for(record, "fr"), "warning") == "en: Gets hot."
+  expect shown(page_for(record, "fr")) == ["en: Gets hot."]
 
   record.set_source("warning", "Do not immerse.", revision: "3")
-  expect page_for(record, "fr").work
-      .map(item => { "{item.field} {item.need} {item.language} {item.revision}" })
-    == ["warning outdated fr 3"]
+  expect to_do(page_for(record, "fr")) == ["warning outdated fr 3"]
 }
 
 test "a blank holds its revision too, until it's removed" {
-  var record = Record(Language("en"))
-  record.set_source("offer", "Free", revision: "1")
+  var record = record_with("offer", "Free")
   record.set_blank("offer", german, made_from: "2")
   expect record.set_source("offer", "Free in the UK", revision: "2") fails RecordError {
     field: "offer",
@@ -44,21 +31,19 @@ test "a blank holds its revision too, until it's removed" {
   record.set_source("offer", "Free in the UK", revision: "2")
   record.set_blank("offer", german, made_from: "2")
   page = page_for(record, "de")
-  expect shown(page, "offer") == "de: "
+  expect shown(page) == ["de: "]
   expect page.work.is_empty()
 }
 
 test "another field's translation doesn't hold a revision" {
-  var record = Record(Language("en"))
-  record.set_source("warning", "Gets hot.", revision: "1")
+  var record = record_with("warning", "Gets hot.")
   record.set_source("offer", "Free", revision: "1")
   record.set_blank("warning", german, made_from: "2")
   expect record.set_source("offer", "Free in the UK", revision: "2") succeeds
 }
 
 fn reworded_warning() -> Record {
-  var record = Record(Language("en"))
-  record.set_source("warning", "Gets hot.", revision: "1")
+  var record = record_with("warning", "Gets hot.")
   record.set_translation("warning", french, "Devient chaud.", made_from: "1")
   record.set_source("warning", "Do not immerse.", revision: "2")
   record
@@ -72,7 +57,7 @@ test "a translated revision can come back with the text that the record has for 
   }
 
   record.set_source("warning", "Gets hot.", revision: "1")
-  expect shown(page_for(record, "fr"), "warning") == "fr: Devient chaud."
+  expect shown(page_for(record, "fr")) == ["fr: Devient chaud."]
 }
 
 test "a translated revision can't come back once its text is forgotten" {
@@ -87,8 +72,7 @@ test "a translated revision can't come back once its text is forgotten" {
 }
 
 test "a translation that isn't current can't replace one that is" {
-  var record = Record(Language("en"))
-  record.set_source("warning", "Gets hot.", revision: "1")
+  var record = record_with("warning", "Gets hot.")
   record.set_source("warning", "Do not immerse.", revision: "2")
   record.set_translation("warning", french, "Ne pas immerger.", made_from: "2")
   refusal = RecordError { field: "warning", reason: :outdated_translation }
@@ -101,17 +85,16 @@ test "a translation that isn't current can't replace one that is" {
   }
 
   page = page_for(record, "fr")
-  expect shown(page, "warning") == "fr: Ne pas immerger."
+  expect shown(page) == ["fr: Ne pas immerger."]
   expect page.work.is_empty()
 
   record.set_translation("warning", french, "Ne jamais immerger.", made_from: "2")
   record.set_translation("warning", german, "Wird heiß.", made_from: "1")
-  expect shown(page_for(record, "de fr"), "warning") == "fr: Ne jamais immerger."
+  expect shown(page_for(record, "de fr")) == ["fr: Ne jamais immerger."]
 }
 
 fn blanked_offer() -> Record {
-  var record = Record(Language("en"))
-  record.set_source("offer", "Free", revision: "1")
+  var record = record_with("offer", "Free")
   record.set_source("offer", "Free in the UK", revision: "2")
   record.set_blank("offer", french, made_from: "2")
   record
@@ -124,7 +107,7 @@ test "a late translation can't replace a current blank" {
     reason: :outdated_translation,
   }
 
-  expect shown(page_for(record, "fr"), "offer") == "fr: "
+  expect shown(page_for(record, "fr")) == ["fr: "]
 }
 
 test "a late translation replaces one that's outdated too" {
@@ -132,6 +115,6 @@ test "a late translation replaces one that's outdated too" {
   record.set_source("offer", "Free in Britain", revision: "3")
   record.set_translation("offer", french, "Gratuit", made_from: "1")
   page = page_for(record, "fr", :allow_outdated)
-  expect shown(page, "offer") == "fr: Gratuit"
+  expect shown(page) == ["fr: Gratuit"]
   expect page.outdated.keys() == ["offer"]
 }
