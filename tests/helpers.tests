@@ -71,6 +71,31 @@ pub fn translated_warning() -> Record {
   record
 }
 
+// Its source is in en-US, and its two forms of Spanish each have some of its fields.
+pub fn regional_listing() -> Record {
+  var record = Record(Language("en-US"))
+  record.set_source("title", "Kettle", revision: "1")
+  record.set_source("subtitle", "Fast", revision: "1")
+  record.set_source("offer", "Free", revision: "1")
+  record.set_source("warning", "Do not immerse.", revision: "2")
+  record.set_blank("offer", Language("es-ES"), made_from: "1")
+  translations = [
+    ("title", "es-ES", "Hervidor"),
+    ("title", "es-MX", "Tetera"),
+    ("title", "pl", "Czajnik"),
+    ("subtitle", "es-MX", "Rápida"),
+    ("subtitle", "pl", "Szybki"),
+    ("offer", "es-MX", "Gratis"),
+    ("warning", "es-ES", "Se calienta."),
+  ]
+
+  for (field, tag, text) in translations {
+    record.set_translation(field, Language(tag), text, made_from: "1")
+  }
+
+  record
+}
+
 pub fn read_back(record: Record) -> Record { json.decode_strict<Record>(json.encode(record)) }
 
 // Pages, which are what `resolve` returns.

@@ -1,3 +1,5 @@
+// A matched reader's chain: kin, regions, refusals and what's published.
+
 import multilingual { Reader }
 import ./helpers { chain_of, fallbacks_of, languages, matched, usual_published }
 

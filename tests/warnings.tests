@@ -3,8 +3,7 @@
 import json
 import multilingual { Field, Policy, Record, RecordError, Schema, Work, resolve }
 import ./helpers {
-  chain_of, french, listing_schema, matched, page_for, read_back, reader_of, shown,
-  translated_warning,
+  french, listing_schema, page_for, read_back, reader_of, shown, translated_warning,
 }
 
 const warning = Field { name: "warning", is_critical: true }
@@ -53,15 +52,6 @@ test "a corrected warning holds its group back until it's translated again" {
   after = resolve(record, schema, reader_of("fr"))
   expect shown(after) == ["fr: 1 l maximum", "fr: Bouilloire"]
   expect after.work.is_empty()
-}
-
-test "asking for French as well as Canadian French still gets French" {
-  reader = matched(each("fr-CA", "fr-CA,fr;q=0.9"), [("fr-CA", "fr en")], "en fr")
-  expect chain_of(reader) == "fr en"
-
-  page = resolve(translated_warning(), listing_schema, reader)
-  expect shown(page) == ["fr: 2 l maximum"]
-  expect page.work.is_empty()
 }
 
 test "white space can't replace a warning, but stays around other text" {

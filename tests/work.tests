@@ -1,6 +1,9 @@
-import multilingual { Language, Policy, Record, Work, resolve }
+// The translation work that `resolve` lists.
+
+import multilingual { Language, Policy, Reader, Record, Work, resolve }
 import ./helpers {
-  french, german, listing, listing_schema, page_for, reader_of, record_with, summary, to_do,
+  chain_of, french, german, listing, listing_schema, matched, page_for, reader_of, record_with,
+  regional_listing, summary, to_do,
 }
 
 fn translated_into(tag: Str) -> Record {
@@ -74,4 +77,28 @@ test "a language has a backlog even if the source is in a regional form of it" {
 test "an empty source text still needs its translations" {
   record = record_with("title", "")
   expect summary(page_for(record, "fr")) == ["en: ", "to do: title missing fr 1"]
+}
+
+fn lacking(reader: Reader) -> List<Text> {
+  page = resolve(regional_listing(), listing_schema, reader)
+  Set.of(page.work.map(item => item.language.tag)).keys()
+}
+
+test "a parent that was dropped doesn't count as tried" {
+  expect lacking(matched("fr-CA", published: "fr-CA fr")) == ["fr"]
+  expect lacking(matched("fr-CA", published: "fr-CA")) == ["fr-CA"]
+  expect lacking(matched("fr-CA,fr;q=0", published: "fr-CA fr")) == ["fr-CA"]
+}
+
+test "kin with an empty list of fallbacks need their own translations" {
+  expect lacking(matched("fr", published: "fr-CA fr")) == ["fr"]
+  expect lacking(matched("fr", [("fr-CA", "")], "fr-CA fr")) == ["fr", "fr-CA"]
+}
+
+test "a parent stands in for a form of it, even if they aren't kin" {
+  var record = record_with("title", "Kettle")
+  record.set_translation("title", Language("zh"), "水壶", made_from: "1")
+  reader = matched("zh-TW,zh;q=0.9", published: "en zh zh-TW")
+  expect chain_of(reader) == "zh-TW zh"
+  expect summary(resolve(record, listing_schema, reader)) == ["zh: 水壶"]
 }

@@ -1,5 +1,10 @@
-import multilingual { Language, Record, UnknownField }
-import ./helpers { french, listing, page_for }
+// Which language `resolve` chooses for each field: linked groups, blanks and the source text.
+
+import multilingual { Language, Policy, Record, UnknownField, resolve }
+import ./helpers {
+  chain_of, french, listing, listing_schema, matched, page_for, reader_of, record_with,
+  regional_listing, shown, summary, to_do, usual_published,
+}
 
 // The languages of the title, the subtitle, the description and the warning.
 fn languages_for(record: Record, tags: Str) -> Text {
@@ -73,4 +78,31 @@ test "a field that the schema doesn't list is refused" {
   var record = listing([])
   record.set_source("warnings", "Hot", revision: "1")
   expect page_for(record, "fr") fails UnknownField { name: "warnings" }
+}
+
+test "linked fields aren't split between kin, and a blank stops the fallback to kin" {
+  page = resolve(regional_listing(), listing_schema, matched("es-AR,es;q=0.9"))
+  expect shown(page) == ["es-MX: Tetera", "es-MX: Rápida", "es-ES: ", "en-US: Do not immerse."]
+  expect to_do(page)
+    == ["warning outdated es-ES 2", "warning missing es-MX 2", "subtitle missing es-ES 1"]
+}
+
+test "a critical field's blank reaches kin" {
+  var record = record_with("warning", "Hot")
+  record.set_blank("warning", Language("es-ES"), made_from: "1")
+  record.set_translation("warning", Language("es-MX"), "Caliente", made_from: "1")
+  expect summary(resolve(record, listing_schema, matched("es-AR", published: "en es-ES es-MX")))
+    == ["es-ES: "]
+}
+
+test "the source is the last resort, even if it's refused or unpublished" {
+  reader = matched(each("pl", "en;q=0"), published: each(usual_published, "es-ES"))
+  page = resolve(regional_listing(), listing_schema, reader, each(Policy.all))
+  expect shown(page) == ["en-US: Kettle", "en-US: Fast", "en-US: Free", "en-US: Do not immerse."]
+  expect page.work.is_empty()
+}
+
+test "a reader who isn't matched keeps their own chain" {
+  expect shown(page_for(regional_listing(), "pl"))[..2] == ["pl: Czajnik", "pl: Szybki"]
+  expect chain_of(reader_of("zh-TW")) == "zh-TW zh"
 }
