@@ -1,8 +1,11 @@
-// Source edits that don't change the meaning, and so keep the translations.
+// Source edits that don't change the meaning, and how they're saved.
 
 import json
-import multilingual { Field, Language, Policy, Record, RecordError, Refusal, Schema, resolve }
-import ./helpers { french, german, page_for, read_back, reader_of, record_with, summary }
+import multilingual { Field, Language, Policy, Record, RecordError, Refusal, Schema, Work, resolve }
+import ./helpers {
+  french, german, listing_schema, page_for, read_back, reader_of, record_with, shown, summary,
+  translated_title, translated_warning,
+}
 
 fn misspelled_kettle() -> Record {
   var record = record_with("title", "Pot")
@@ -58,6 +61,52 @@ test "a critical field keeps no translation through a correction" {
     == ["en: Kettle", "en: Fast", "de: Gratis", "to do: title outdated de 3"]
 }
 
+const retranslation = Work {
+  field: "warning",
+  language: french,
+  need: :outdated,
+  revision: "2",
+  is_critical: true,
+}
+
+type Variation = plain | blank | stored_late | read_back
+
+test "a correction puts a warning's translation out of date" {
+  variation = each(Variation.all)
+  var record = translated_warning()
+  if variation == :blank { record.set_blank("warning", french, made_from: "1") }
+  if variation == :stored_late { _ = record.remove_translation("warning", french) }
+  record.correct_source("warning", "Max 1 l", revision: "2")
+  if variation == :stored_late {
+    record.set_translation("warning", french, "2 l maximum", made_from: "1")
+  }
+
+  if variation == :read_back { record = read_back(record) }
+
+  backlog = reader_of("fr", [("fr", "")])
+  page = resolve(record, listing_schema, each(reader_of("fr"), backlog), each(Policy.all))
+  expect shown(page) == ["en: Max 1 l"]
+  expect page.outdated.is_empty()
+  expect page.work == [retranslation]
+}
+
+test "a corrected warning holds its group back until it's translated again" {
+  schema = Schema([[Field { name: "title" }, Field { name: "warning", is_critical: true }]])
+  var record = translated_warning()
+  record.set_source("title", "Ketle", revision: "1")
+  record.set_translation("title", french, "Bouilloire", made_from: "1")
+  record.correct_source("title", "Kettle", revision: "2")
+  record.correct_source("warning", "Max 1 l", revision: "2")
+  before = resolve(record, schema, reader_of("fr"))
+  expect shown(before) == ["en: Max 1 l", "en: Kettle"]
+  expect before.work == [retranslation]
+
+  record.set_translation("warning", french, "1 l maximum", made_from: "2")
+  after = resolve(record, schema, reader_of("fr"))
+  expect shown(after) == ["fr: 1 l maximum", "fr: Bouilloire"]
+  expect after.work.is_empty()
+}
+
 test "a corrected warning's translation is outdated for readers, but up to date for edits" {
   var record = Record(Language("en"))
   record.set_source("warning", "Max 2 l", revision: "0")
@@ -72,6 +121,14 @@ test "a corrected warning's translation is outdated for readers, but up to date 
 
   expect record.set_translation("warning", french, "2 litres", made_from: "1") succeeds
   expect summary(page_for(record, "fr")) == expected
+}
+
+test "is_outdated takes a field not to be critical, unless it's told that it is" {
+  var record = translated_title()
+  record.correct_source("title", "Kettle!", "2")
+  entry = record.fields["title"]
+  expect not entry.is_outdated(entry.translations[french])
+  expect entry.is_outdated(entry.translations[french], is_critical: true)
 }
 
 test "an ordinary edit to another revision ends the corrections" {
@@ -180,6 +237,24 @@ test "a record that's read back keeps its corrections" {
   expect loaded == record
 }
 
+test "a field's corrected revisions are written until an ordinary edit ends them" {
+  var record = record_with("title", "Ketle")
+  record.correct_source("title", "Kettle", revision: "2")
+  written = `{"language":"en","fields":{"title":{"text":"Kettle","revision":"2","translations":{},`
+    + `"earlier":{"1":"Ketle"},"corrected":["1"]}}}`
+
+  expect json.encode(record) == written
+  expect json.decode_strict<Record>(written.replace(`["1"]`, `[""]`)) fails json.Error { .. }
+  record.set_source("title", "Urn", revision: "3")
+  expect not json.encode(record).contains("corrected")
+}
+
+test "an empty list of corrected revisions is written back as it was read" {
+  start = `{"language":"en","fields":{"title":{"text":"Kettle","revision":"1",`
+  record = json.decode_strict<Record>(start + `"corrected":[]}}}`)
+  expect json.encode(record) == start + `"translations":{},"earlier":{},"corrected":[]}}}`
+}
+
 test "corrections are kept even if the earlier texts are forgotten" {
   saved = json.encode(corrected_kettle())
   forgotten = saved.replace(`,"earlier":{"1":"Pot","2":"Ketle"}`, "")
@@ -190,6 +265,13 @@ test "corrections are kept even if the earlier texts are forgotten" {
     field: "title",
     reason: :translated_revision,
   }
+}
+
+test "a forgotten revision can be reused, even if it's among the corrected ones" {
+  saved = `{"language":"en","fields":{"warning":{"text":"Hot","revision":"2","corrected":["1"]}}}`
+  var record = json.decode_strict<Record>(saved)
+  record.set_source("warning", "Do not immerse.", revision: "1")
+  expect summary(page_for(record, "fr")) == ["en: Do not immerse.", "to do: warning missing fr 1"]
 }
 
 fn twice_corrected_offer() -> Record {

@@ -1,232 +1,226 @@
-// Makes generated edits to a record and to a plain model of one, and compares them after each. The
-// model is just the list of the edits that it accepted.
+// Which edits a record accepts and refuses, even if they arrive out of order, and what they put out
+// of date. Corrections and white space have files of their own.
 
 import json
-import multilingual {
-  Field, Language, Reader, Record, RecordError, Refusal, Resolved, Schema, resolve,
+import multilingual { Language, Policy, Record, RecordError, Refusal, Translation }
+import ./helpers { french, german, listing, page_for, record_with, shown, to_do, translated_title }
+
+fn is_title_outdated(record: Record, tag: Str) -> Bool {
+  entry = record.fields["title"]
+  entry.is_outdated(entry.translations[Language(tag)])
 }
 
-// There are few of each, so that edits often meet. The source is in en.
-type Name = title | warning
-type Tongue = fr | de | en
-
-table Words | spelling: Str {
-  a         | "A"
-  b         | "B"
-  space     | " "
-  empty     | ""
+test "a translation is outdated from when its source changes until it's made again" {
+  var record = translated_title()
+  expect not is_title_outdated(record, "fr")
+  record.set_source("title", "Steel kettle", "2")
+  expect is_title_outdated(record, "fr")
+  record.set_translation("title", french, "Bouilloire en acier", made_from: "2")
+  expect not is_title_outdated(record, "fr")
 }
 
-table Stamp | spelling: Str {
-  first     | "1"
-  second    | "2"
-  third     | "3"
-  empty     | ""
+test "a translation of a revision that the record hasn't reached is outdated too" {
+  var record = translated_title()
+  record.set_blank("title", german, made_from: "2")
+  expect is_title_outdated(record, "de")
 }
 
-type Edit =
-  | source(Name, Words, Stamp)
-  | correct(Name, Words, Stamp)
-  | translate(Name, Tongue, Words, Stamp)
-  | blank(Name, Tongue, Stamp)
-  | remove(Name, Tongue)
+test "new text needs a new revision" {
+  var record = translated_title()
+  record.set_source("title", "Kettle", "1")
+  expect record.set_source("title", "Urn", "1") fails RecordError { reason: :reused_revision, .. }
+  expect record.set_source("note", "Hot", "") fails RecordError { reason: :empty_revision, .. }
+  expect record == translated_title()
+}
 
-type Model { accepted: List<Edit> = [] }
-
-fn Model.source(self, name: Name) -> (Words, Stamp)? {
-  for change in reverse @accepted {
-    match change {
-      :source(n, words, stamp) | :correct(n, words, stamp) if n == name => return (words, stamp)
-      else => {}
-    }
+test "new text can't take an earlier revision, whose translations would pass as current" {
+  var record = listing([("warning", "fr", "2")])
+  record.set_source("warning", "Gets hot", revision: "3")
+  expect record.set_source("warning", "Recalled", revision: "2") fails RecordError {
+    field: "warning",
+    reason: :reused_revision,
   }
 
-  none
+  resolved = page_for(record, "fr", each(Policy.all))
+  expect resolved.values["warning"] == "Gets hot"
+  expect resolved.work.any(item => item.field == "warning" and item.need == :outdated)
 }
 
-fn Model.has_had(self, name: Name, words: Words, stamp: Stamp) -> Bool {
-  @accepted.has(:source(name, words, stamp)) or @accepted.has(:correct(name, words, stamp))
+test "an earlier text can come back with its revision, and its translations with it" {
+  var record = listing([("warning", "fr", "2")])
+  record.set_source("warning", "Gets hot", revision: "3")
+  record.set_source("warning", "warning in en", revision: "2")
+  expect page_for(record, "fr", :skip_outdated).values["warning"] == "warning in fr"
 }
 
-// The revision of the last ordinary edit that changed it, and that of each correction since.
-fn Model.counting(self, name: Name) -> List<Stamp> {
-  var stamps = List<Stamp>()
-  for change in @accepted {
-    match change {
-      :source(n, _, stamp) if n == name and stamps.last() != stamp => stamps = [stamp]
-      :correct(n, _, stamp) if n == name => stamps.push(stamp)
-      else => {}
-    }
+test "new text can't take a revision that only a translation has named" {
+  var record = Record(Language("en"))
+  record.set_source("warning", "Gets hot.", revision: "2")
+  record.set_translation("warning", french, "Sans danger.", made_from: "1")
+  expect record.set_source("warning", "Do not immerse.", revision: "1") fails RecordError {
+    field: "warning",
+    reason: :translated_revision,
   }
 
-  stamps
+  expect shown(page_for(record, "fr")) == ["en: Gets hot."]
+
+  record.set_source("warning", "Do not immerse.", revision: "3")
+  expect to_do(page_for(record, "fr")) == ["warning outdated fr 3"]
 }
 
-fn Model.translation(self, name: Name, tongue: Tongue) -> (Words, Stamp)? {
-  for change in reverse @accepted {
-    match change {
-      :translate(n, t, words, stamp) if (n, t) == (name, tongue) => return (words, stamp)
-      :blank(n, t, stamp) if (n, t) == (name, tongue) => return (:empty, stamp)
-      :remove(n, t) if (n, t) == (name, tongue) => return none
-      else => {}
-    }
+test "a translation that arrives ahead of its source is only shown if it's stored again after it" {
+  var record = listing([("warning", "fr", "3")])
+  expect page_for(record, "fr", :allow_outdated).values["warning"] == "warning in en"
+  expect record.set_source("warning", "Recalled", revision: "3") fails RecordError {
+    field: "warning",
+    reason: :translated_revision,
   }
 
-  none
+  ahead = record.remove_translation("warning", french) else panic("it was stored")
+  record.set_source("warning", "Recalled", revision: "3")
+  record.set_translation("warning", french, ahead.text, ahead.made_from)
+  expect page_for(record, "fr", :skip_outdated).values["warning"] == "warning in fr"
 }
 
-fn Model.refusal(self, change: Edit) -> Refusal? {
-  match change {
-    :source(_, _, :empty) | :correct(_, _, :empty) => :empty_revision
-    :source(name, words, stamp) | :correct(name, words, stamp) => {
-      is_reused = Words.all.any(was => was != words and @has_had(name, was, stamp))
-      if is_reused { return :reused_revision }
-      is_translated = Tongue.all.any(tongue => @translation(name, tongue)?.1 == stamp)
-      if is_translated and not @has_had(name, words, stamp) { return :translated_revision }
-      if change is :correct(_, _, _) and @source(name) is none { :no_source } else { none }
-    }
-    :translate(_, _, :empty | :space, _) => :empty_text
-    :translate(_, _, _, :empty) | :blank(_, _, :empty) => :empty_revision
-    :translate(_, :en, _, _) | :blank(_, :en, _) => :source_language
-    :translate(name, tongue, _, stamp) | :blank(name, tongue, stamp) => {
-      if @source(name) is none { return :no_source }
-      (_, stored) = @translation(name, tongue) else return none
-      counting = @counting(name)
-      last_had = try counting.find_last_where(each => each == stored)
-      if counting[last_had..].has(stamp) { none } else { :outdated_translation }
-    }
-    :remove(_, _) => none
-  }
-}
-
-// In the order that they were first given source text.
-fn Model.names(self) -> List<Name> {
-  var names = List<Name>()
-  for change in @accepted {
-    if change is :source(name, _, _) { _ = names.push_unique(name) }
+test "a blank holds its revision too, until it's removed" {
+  var record = record_with("offer", "Free")
+  record.set_blank("offer", german, made_from: "2")
+  expect record.set_source("offer", "Free in the UK", revision: "2") fails RecordError {
+    field: "offer",
+    reason: :translated_revision,
   }
 
-  names
+  _ = record.remove_translation("offer", german)
+  record.set_source("offer", "Free in the UK", revision: "2")
+  record.set_blank("offer", german, made_from: "2")
+  page = page_for(record, "de")
+  expect shown(page) == ["de: "]
+  expect page.work.is_empty()
 }
 
-// The text and the language that a reader of fr and then de should get, if only translations of
-// these revisions may be shown.
-fn Model.shown(self, name: Name, usable: [Stamp]) -> (Text, Text)? {
-  (source, _) = try @source(name)
-  for tongue in [Tongue.fr, :de] {
-    (words, made_from) = @translation(name, tongue) else continue
-    if usable.has(made_from) { return (words.spelling, tongue.name) }
+test "another field's translation doesn't hold a revision" {
+  var record = record_with("warning", "Gets hot.")
+  record.set_source("offer", "Free", revision: "1")
+  record.set_blank("warning", german, made_from: "2")
+  expect record.set_source("offer", "Free in the UK", revision: "2") succeeds
+}
+
+fn reworded_warning() -> Record {
+  var record = record_with("warning", "Gets hot.")
+  record.set_translation("warning", french, "Devient chaud.", made_from: "1")
+  record.set_source("warning", "Do not immerse.", revision: "2")
+  record
+}
+
+test "a translated revision can come back with the text that the record has for it" {
+  var record = reworded_warning()
+  expect record.set_source("warning", "Other", revision: "1") fails RecordError {
+    field: "warning",
+    reason: :reused_revision,
   }
 
-  (source.spelling, "en")
+  record.set_source("warning", "Gets hot.", revision: "1")
+  expect shown(page_for(record, "fr")) == ["fr: Devient chaud."]
 }
 
-fn spelled(stored: (Words, Stamp)?) -> (Text, Text)? {
-  (words, stamp) = try stored
-  (words.spelling, stamp.spelling)
-}
-
-fn Model.expect_same(self, record: Record) {
-  expect record.language == Language("en")
-  expect record.fields.keys() == @names().map(name => "{name}")
-  for name in @names() {
-    entry = record.fields[name.name]
-    expect spelled(@source(name)) == (copy entry.text, copy entry.revision)
-    for tongue in Tongue.all {
-      stored = record.translation(name.name, Language(tongue.name))
-      expect spelled(@translation(name, tongue))
-        == stored.map(found => (copy found.text, copy found.made_from))
-    }
+test "a translated revision can't come back once its text is forgotten" {
+  saved = json.encode(reworded_warning()).replace(`,"earlier":{"1":"Gets hot."}`, "")
+  var record = json.decode_strict<Record>(saved)
+  expect record.set_source("warning", each("Other", "Gets hot."), revision: "1") fails RecordError {
+    field: "warning",
+    reason: :translated_revision,
   }
 
-  lenient = resolve(record, critical_warning, reader, :allow_outdated)
-  usual = resolve(record, nothing_critical, reader)
-  for name in @names() {
-    counting = @counting(name)
-    usable = if name == :warning { counting.last_items(1) } else { Stamp.all[..] }
-    expect @shown(name, usable) == shown_in(lenient, name)
-    expect @shown(name, counting) == shown_in(usual, name)
-  }
+  expect record == json.decode_strict<Record>(saved)
 }
 
-const reader = Reader([Language("fr"), Language("de")])
-const nothing_critical = Schema([[Field { name: "title" }], [Field { name: "warning" }]])
+test "a translation that's refused changes nothing" {
+  (field, tag, text, made_from, reason) = each(
+    ("title", "fr", "", "1", Refusal.empty_text),
+    ("title", "fr", "Urne", "", Refusal.empty_revision),
+    ("title", "EN", "Urn", "1", Refusal.source_language),
+    ("titel", "fr", "Urne", "1", Refusal.no_source),
+    ("title", "fr", "Urne", "2", Refusal.outdated_translation),
+  )
 
-const critical_warning =
-  Schema([[Field { name: "title" }], [Field { name: "warning", is_critical: true }]])
-
-fn shown_in(page: Resolved, name: Name) -> (Text, Text) {
-  (page.values[name.name], page.languages[name.name].tag)
-}
-
-fn apply(edit record: Record, change: Edit) {
-  match change {
-    :source(name, words, stamp) => record.set_source(name.name, words.spelling, stamp.spelling)
-    :correct(name, words, stamp) => record.correct_source(name.name, words.spelling, stamp.spelling)
-    :translate(name, tongue, words, stamp) =>
-      record.set_translation(name.name, Language(tongue.name), words.spelling, stamp.spelling)
-    :blank(name, tongue, stamp) =>
-      record.set_blank(name.name, Language(tongue.name), stamp.spelling)
-    :remove(name, tongue) => _ = record.remove_translation(name.name, Language(tongue.name))
-  }
-}
-
-fn compare(changes: [Edit]) {
-  var record = Record(Language("en")), model = Model {}
-  for change in changes {
-    if model.refusal(change) is some(reason) {
-      expect apply(edit record, change) fails RecordError { reason, .. }
-    } else {
-      apply(edit record, change)
-      model.accepted.push(change)
-    }
-
-    model.expect_same(record)
+  var record = translated_title()
+  language = Language(tag)
+  expect record.set_translation(field, language, text, made_from) fails RecordError {
+    field,
+    reason,
   }
 
-  expect json.decode_strict<Record>(json.encode(record)) == record
+  expect record == translated_title()
 }
 
-test "any edits leave a record as they leave the model" (changes: List<Edit>) { compare(changes) }
-
-// Generated edits seldom stay with one translation for long, so this tries all the short runs.
-test "any four edits of a warning and its French leave it as they leave the model" {
-  changes: List<Edit> = [
-    :source(:warning, :a, :first),
-    :source(:warning, :b, :first),
-    :source(:warning, :a, :second),
-    :source(:warning, :b, :second),
-    :translate(:warning, :fr, :a, :first),
-    :translate(:warning, :fr, :b, :second),
-    :blank(:warning, :fr, :first),
-    :remove(:warning, :fr),
-  ]
-
-  (first, second) = (each(changes), each(changes))
-  for third in changes {
-    for fourth in changes {
-      compare([:source(:warning, :a, :first), first, second, third, fourth])
-    }
-  }
+test "a blank is stored, and a removed translation isn't" {
+  var record = translated_title()
+  record.set_blank("title", french, made_from: "1")
+  expect record.remove_translation("title", french)
+    == Translation { is_blank: true, made_from: "1" }
+  expect record.remove_translation("title", french) is none
+  expect record.remove_translation("titel", french) is none
 }
 
-test "any four edits among three revisions, with corrections, leave it as they leave the model" {
-  changes: List<Edit> = [
-    :source(:warning, :a, :first),
-    :source(:warning, :b, :second),
-    :source(:warning, :a, :third),
-    :correct(:warning, :a, :first),
-    :correct(:warning, :b, :second),
-    :correct(:warning, :a, :third),
-    :translate(:warning, :fr, :a, :first),
-    :blank(:warning, :fr, :second),
-    :translate(:warning, :fr, :b, :third),
-  ]
-
-  (first, second) = (each(changes), each(changes))
-  for third in changes {
-    for fourth in changes {
-      compare([:source(:warning, :a, :first), first, second, third, fourth])
-    }
+test "a translation that isn't current can't replace one that is" {
+  var record = record_with("warning", "Gets hot.")
+  record.set_source("warning", "Do not immerse.", revision: "2")
+  record.set_translation("warning", french, "Ne pas immerger.", made_from: "2")
+  refusal = RecordError { field: "warning", reason: :outdated_translation }
+  expect record.set_translation("warning", french, "Devient chaud.", made_from: "1") fails refusal
+  expect record.set_blank("warning", french, made_from: "1") fails refusal
+  expect record.set_translation("warning", french, "Brouillon", made_from: "3") fails refusal
+  expect record.set_translation("warning", french, "", made_from: "1") fails RecordError {
+    field: "warning",
+    reason: :empty_text,
   }
+
+  page = page_for(record, "fr")
+  expect shown(page) == ["fr: Ne pas immerger."]
+  expect page.work.is_empty()
+
+  record.set_translation("warning", french, "Ne jamais immerger.", made_from: "2")
+  record.set_translation("warning", german, "Wird heiß.", made_from: "1")
+  expect shown(page_for(record, "de fr")) == ["fr: Ne jamais immerger."]
+}
+
+test "a late translation of an earlier revision isn't shown as the warning" {
+  var record = listing([("warning", "fr", "2")])
+  policy = each(Policy.all)
+  expect record.set_translation("warning", french, "Ancien", made_from: "1") fails RecordError {
+    field: "warning",
+    reason: :outdated_translation,
+  }
+
+  expect page_for(record, "fr", policy).values["warning"] == "warning in fr"
+
+  _ = record.remove_translation("warning", french)
+  record.set_translation("warning", french, "Ancien", made_from: "1")
+  expect page_for(record, "fr", policy).values["warning"] == "warning in en"
+}
+
+fn blanked_offer() -> Record {
+  var record = record_with("offer", "Free")
+  record.set_source("offer", "Free in the UK", revision: "2")
+  record.set_blank("offer", french, made_from: "2")
+  record
+}
+
+test "a late translation can't replace a current blank" {
+  var record = blanked_offer()
+  expect record.set_translation("offer", french, "Gratuit", made_from: "1") fails RecordError {
+    field: "offer",
+    reason: :outdated_translation,
+  }
+
+  expect shown(page_for(record, "fr")) == ["fr: "]
+}
+
+test "a late translation replaces one that's outdated too" {
+  var record = blanked_offer()
+  record.set_source("offer", "Free in Britain", revision: "3")
+  record.set_translation("offer", french, "Gratuit", made_from: "1")
+  page = page_for(record, "fr", :allow_outdated)
+  expect shown(page) == ["fr: Gratuit"]
+  expect page.outdated.keys() == ["offer"]
 }

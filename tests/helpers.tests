@@ -96,6 +96,13 @@ pub fn regional_listing() -> Record {
   record
 }
 
+// The JSON of a warning that's "Hot" at revision 2, with these members in its `translations`.
+pub fn warning_json(translations: Str) -> Text {
+  `{"language":"en","fields":{"warning":{"text":"Hot","revision":"2","translations":{`
+    + translations
+    + "}}}}"
+}
+
 pub fn read_back(record: Record) -> Record { json.decode_strict<Record>(json.encode(record)) }
 
 // Pages, which are what `resolve` returns.

@@ -1,18 +1,12 @@
+// Reading and writing JSON. What it does with corrections and white space is tested with those.
+
 import json
 import multilingual { Language, Record, RecordError }
-import ./helpers { french, listing, page_for, read_back, record_with, summary }
-
-fn with_translations(translations: Str) -> Text {
-  `{"language":"en","fields":{"warning":{"text":"Hot","revision":"2","translations":{`
-    + translations
-    + "}}}}"
-}
+import ./helpers { french, listing, page_for, read_back, record_with, warning_json }
 
 test "a record is read, and what it resolves to is written" {
   record = json.decode_strict<Record>(
-    with_translations(
-      `"FR_ca":{"text":"Chaud","made_from":"1"},"fr":{"is_blank":true,"made_from":"2"}`
-    )
+    warning_json(`"FR_ca":{"text":"Chaud","made_from":"1"},"fr":{"is_blank":true,"made_from":"2"}`)
   )
 
   expect json.encode(page_for(record, "fr-CA"))
@@ -27,7 +21,7 @@ test "a record reads back as it was written" {
 }
 
 test "JSON can't bring in a translation whose meaning is unclear" {
-  source = with_translations(
+  source = warning_json(
     each(
       `"fr":{"text":"","made_from":"2"}`,
       `"fr":{"made_from":"2"}`,
@@ -44,15 +38,6 @@ test "JSON can't bring in a translation whose meaning is unclear" {
 
   expect json.decode<Record>(source) fails json.Error { .. }
   expect json.decode_strict<Record>(source) fails json.Error { .. }
-}
-
-test "only the translations that are white space are left out, even inside other JSON" {
-  kept = `"de":{"text":" Heiß ","made_from":"2"},"it":{"is_blank":true,"made_from":"2"}`
-  saved = with_translations(`"fr":{"text":"\t\u3000","made_from":"2"},` + kept)
-  expected = json.encode(json.decode_strict<Record>(with_translations(kept)))
-  expect json.encode(json.decode_strict<Record>(saved)) == expected
-  expect json.encode(json.decode<List<Record>>("[{saved}]")[0]) == expected
-  expect json.encode(json.parse("[{saved}]").root().item(0).decode<Record>()) == expected
 }
 
 test "a record that's read back still knows its earlier revisions" {
@@ -87,7 +72,7 @@ fn refusal_of(source: Str) -> Text? {
   none
 }
 
-expect refusal_of(with_translations(`"en":{"text":"Very hot","made_from":"2"}`))
+expect refusal_of(warning_json(`"en":{"text":"Very hot","made_from":"2"}`))
   == "can't have a translation into the language of its source"
 
 test "JSON has to give each field its source text and its revision" {
@@ -115,33 +100,6 @@ test "a record that was never corrected is written with just these members" {
   expect json.decode_strict<Record>(written) == record
 }
 
-test "a field's corrected revisions are written until an ordinary edit ends them" {
-  var record = record_with("title", "Ketle")
-  record.correct_source("title", "Kettle", revision: "2")
-  written = `{"language":"en","fields":{"title":{"text":"Kettle","revision":"2","translations":{},`
-    + `"earlier":{"1":"Ketle"},"corrected":["1"]}}}`
-
-  expect json.encode(record) == written
-  expect json.decode_strict<Record>(written.replace(`["1"]`, `[""]`)) fails json.Error { .. }
-  record.set_source("title", "Urn", revision: "3")
-  expect not json.encode(record).contains("corrected")
-}
-
-fn title_with(member: Str) -> Text {
-  `{"language":"en","fields":{"title":{"text":"Kettle","revision":"1",` + member + "}}}"
-}
-
-expect refusal_of(title_with(`"earlier":{"1":"Pot"}`))
-  == "can't have a field's present revision among its earlier ones"
-
-test "an empty list of corrected revisions is written back as it was read" {
-  record = json.decode_strict<Record>(title_with(`"corrected":[]`))
-  expect json.encode(record) == title_with(`"translations":{},"earlier":{},"corrected":[]`)
-}
-
-test "a forgotten revision can be reused, even if it's among the corrected ones" {
-  saved = `{"language":"en","fields":{"warning":{"text":"Hot","revision":"2","corrected":["1"]}}}`
-  var record = json.decode_strict<Record>(saved)
-  record.set_source("warning", "Do not immerse.", revision: "1")
-  expect summary(page_for(record, "fr")) == ["en: Do not immerse.", "to do: warning missing fr 1"]
-}
+expect refusal_of(
+  `{"language":"en","fields":{"title":{"text":"Kettle","revision":"1","earlier":{"1":"Pot"}}}}`
+) == "can't have a field's present revision among its earlier ones"

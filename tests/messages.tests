@@ -1,6 +1,6 @@
 // What the errors of edits, schemas and `resolve` say.
 
-import multilingual { Field, Language, Schema, resolve }
+import multilingual { Field, Language, RecordError, Schema, resolve }
 import ./helpers { reader_of, record_with }
 
 fn source_error(text: Str, revision: Str) -> Text? {
@@ -27,6 +27,17 @@ test "a translation that's refused says why" {
   expect translation_error("en", "Urn")
     == `the field "title" can't be translated into the language of its source`
 }
+
+expect "{RecordError { field: "titel", reason: :no_source }}"
+  == `the field "titel" has no source text to translate`
+
+expect "{RecordError { field: "title", reason: :translated_revision }}"
+  == `the field "title" has translations of an unknown text with that revision: `
+    + "use another revision, or remove those translations first"
+
+expect "{RecordError { field: "title", reason: :outdated_translation }}"
+  == `the field "title" has a current translation in that language, `
+    + "which an outdated one can't replace"
 
 fn schema_error(groups: List<List<Field>>) -> Text? {
   _ = resolve(record_with("title", "Kettle"), Schema(groups), reader_of("fr")) catch e {

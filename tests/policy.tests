@@ -1,4 +1,6 @@
-import multilingual { Field, Policy, RecordError, Schema, resolve }
+// When each policy shows an outdated translation, and that none does for a critical field.
+
+import multilingual { Field, Policy, Schema, resolve }
 import ./helpers { french, listing, page_for, reader_of, record_with, summary }
 
 test "each policy has its own order for outdated French, current German and the source" {
@@ -22,55 +24,6 @@ test "a critical field never uses an outdated translation" {
   record = listing([("warning", "fr", "1"), ("warning", "de", "2")])
   policy = each(Policy.all)
   expect page_for(record, "fr de", policy).values["warning"] == "warning in de"
-  expect page_for(record, "fr", policy).values["warning"] == "warning in en"
-}
-
-test "new text can't take an earlier revision, whose translations would pass as current" {
-  var record = listing([("warning", "fr", "2")])
-  record.set_source("warning", "Gets hot", revision: "3")
-  expect record.set_source("warning", "Recalled", revision: "2") fails RecordError {
-    field: "warning",
-    reason: :reused_revision,
-  }
-
-  resolved = page_for(record, "fr", each(Policy.all))
-  expect resolved.values["warning"] == "Gets hot"
-  expect resolved.work.any(item => item.field == "warning" and item.need == :outdated)
-}
-
-test "an earlier text can come back with its revision, and its translations with it" {
-  var record = listing([("warning", "fr", "2")])
-  record.set_source("warning", "Gets hot", revision: "3")
-  record.set_source("warning", "warning in en", revision: "2")
-  expect page_for(record, "fr", :skip_outdated).values["warning"] == "warning in fr"
-}
-
-test "a translation that arrives ahead of its source is only shown if it's stored again after it" {
-  var record = listing([("warning", "fr", "3")])
-  expect page_for(record, "fr", :allow_outdated).values["warning"] == "warning in en"
-  expect record.set_source("warning", "Recalled", revision: "3") fails RecordError {
-    field: "warning",
-    reason: :translated_revision,
-  }
-
-  ahead = record.remove_translation("warning", french) else panic("it was stored")
-  record.set_source("warning", "Recalled", revision: "3")
-  record.set_translation("warning", french, ahead.text, ahead.made_from)
-  expect page_for(record, "fr", :skip_outdated).values["warning"] == "warning in fr"
-}
-
-test "a late translation of an earlier revision isn't shown as the warning" {
-  var record = listing([("warning", "fr", "2")])
-  policy = each(Policy.all)
-  expect record.set_translation("warning", french, "Ancien", made_from: "1") fails RecordError {
-    field: "warning",
-    reason: :outdated_translation,
-  }
-
-  expect page_for(record, "fr", policy).values["warning"] == "warning in fr"
-
-  _ = record.remove_translation("warning", french)
-  record.set_translation("warning", french, "Ancien", made_from: "1")
   expect page_for(record, "fr", policy).values["warning"] == "warning in en"
 }
 
