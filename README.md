@@ -269,6 +269,6 @@ A record that's read from JSON is checked at run time. It's refused if it has a 
 ## What's only tested
 Reading tags and what their errors say, which policy is the default, the order within an own chain and among the fallbacks at one place, whether a missing translation is listed when another form of its language could stand in, that no work is listed twice, the order of fields and of work, which reason a refusal gives, and reading and writing JSON.
 
-Three plain models check generated cases: tests/model.tests has chains and `resolve`, with fallbacks and tags of up to three subtags, tests/matching_model.tests has headers and matched chains, and tests/edits.tests has sequences of edits and corrections.
+Three plain models check generated cases: tests/resolve_model.tests has chains and `resolve`, with fallbacks and tags of up to three subtags, tests/matching_model.tests has headers and matched chains, and tests/edits_model.tests has sequences of edits and corrections.
 
 test/large_headers.stet checks that eight kinds of 64 KB header are each matched to 200 published languages in under a second, with no fallbacks and with 200 lists of 200. test/many_corrections.stet checks that a field can be corrected 100,000 times, taken back through all those revisions, written, read back and resolved in under ten.

@@ -2,7 +2,7 @@
 // calls nothing of the package's.
 
 import multilingual { Fallbacks, Language, Reader }
-import ./merging { merged }
+import ./chain_model { model_chain }
 
 // Two tags are kin if they have the same `kin`. `next` is where a tag leads if it has no entry.
 table Tongue | tag: Str     | kin: Str    | next: Str? | region: Str? {
@@ -63,26 +63,6 @@ fn World.is_refused(self, tongue: Tongue) -> Bool {
   false
 }
 
-fn World.own_chain(self, preference: Tongue) -> List<Tongue> {
-  var named = Set<Tongue>()
-  @expand([preference], edit named)
-}
-
-fn World.expand(self, listed: [Tongue], edit named: Set<Tongue>) -> List<Tongue> {
-  var fresh = List<Tongue>(), chain = List<Tongue>()
-  for tongue in listed {
-    if named.add(tongue) { fresh.push(tongue) }
-  }
-
-  for tongue in fresh {
-    usual = Tongue.all.filter(other => tongue.next == other.tag)
-    chain.push(tongue)
-    chain.append(@expand(@fallbacks.get(tongue) else usual, edit named))
-  }
-
-  chain
-}
-
 // The language of the first chain that another goes after.
 fn World.goes_after(self, tongue: Tongue, first: [Tongue]) -> Tongue? {
   anchors = first.filter(other => other.kin == tongue.kin and @fallbacks.get(other) is not some([]))
@@ -92,8 +72,10 @@ fn World.goes_after(self, tongue: Tongue, first: [Tongue]) -> Tongue? {
   from_anchor[run - 1]
 }
 
+fn next_of(tongue: Tongue) -> List<Tongue> { Tongue.all.filter(other => tongue.next == other.tag) }
+
 fn World.chain(self) -> List<Tongue> {
-  first = merged(@preferences().map(tongue => @own_chain(tongue)))
+  first = model_chain(@preferences(), @fallbacks, next_of)
   var chain = List<Tongue>()
   for tongue in first {
     chain.push(tongue)

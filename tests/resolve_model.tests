@@ -1,8 +1,8 @@
-// Compares the package with a plain model, which has its own types and calls nothing of the
+// Compares `resolve` with a plain model, which has its own types and calls nothing of the
 // package's. Where the package searches, the model ranks every language and takes the best.
 
 import multilingual { Fallbacks, Field, Language, Policy, Reader, Record, Schema, resolve }
-import ./merging { merged }
+import ./chain_model { model_chain }
 
 table Tongue | tag: Str     | parent: Str? {
   en         | "en"         | none
@@ -40,30 +40,11 @@ fn World.state(self, column: Column, tongue: Tongue) -> State {
 
 fn is_old(state: State) -> Bool { state is :outdated | :outdated_blank }
 
-fn World.chain(self) -> List<Tongue> {
-  merged(Set.of(@preferences).map(tongue => @own_chain(tongue)))
+fn parents(tongue: Tongue) -> List<Tongue> {
+  Tongue.all.filter(other => tongue.parent == other.tag)
 }
 
-fn World.own_chain(self, preference: Tongue) -> List<Tongue> {
-  var named = Set<Tongue>()
-  @expand([preference], edit named)
-}
-
-// Each language that a list is the first to name, followed by what it falls back to.
-fn World.expand(self, listed: [Tongue], edit named: Set<Tongue>) -> List<Tongue> {
-  var fresh = List<Tongue>(), chain = List<Tongue>()
-  for tongue in listed {
-    if named.add(tongue) { fresh.push(tongue) }
-  }
-
-  for tongue in fresh {
-    parents = Tongue.all.filter(other => tongue.parent == other.tag)
-    chain.push(tongue)
-    chain.append(@expand(@fallbacks.get(tongue) else parents, edit named))
-  }
-
-  chain
-}
+fn World.chain(self) -> List<Tongue> { model_chain(@preferences, @fallbacks, parents) }
 
 // Lower is better, and none means that the language can't be used.
 fn World.rank(self, group: [Column], tongue: Tongue) -> Int? {
