@@ -5,10 +5,13 @@ pub module
 import json { Json }
 import ./src/choice
 import ./src/corrected
+import ./src/entry as entries
 import ./src/fallbacks
 import ./src/language as languages
 import ./src/reader as readers
 import ./src/record as records
+import ./src/refusal
+import ./src/revision
 import ./src/rules
 import ./src/schema as schemas
 import ./src/work as works
@@ -18,12 +21,12 @@ pub type InvalidLanguage = languages.InvalidLanguage
 pub type Fallbacks = fallbacks.Fallbacks
 pub type Reader = readers.Reader
 pub type Record = records.Record
-pub type Entry = records.Entry
+pub type Entry = entries.Entry
 pub type Corrected = corrected.Corrected
-pub type Revision = records.Revision
-pub type Translation = records.Translation
-pub type RecordError = records.RecordError
-pub type Refusal = records.Refusal
+pub type Revision = revision.Revision
+pub type Translation = entries.Translation
+pub type RecordError = refusal.RecordError
+pub type Refusal = refusal.Refusal
 pub type Schema = schemas.Schema
 pub type Field = schemas.Field
 pub type RepeatedField = schemas.RepeatedField

@@ -1,6 +1,6 @@
 // A field's corrected revisions, in the order that it last had them.
 
-import ./record { Revision }
+import ./revision { Revision }
 
 // A more recent revision has a higher turn. A Set would do, but taking a revision from the middle
 // of one, with the rest kept in order, would cost a step for each correction that the field has

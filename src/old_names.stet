@@ -1,12 +1,7 @@
 // Names that don't say whether they mean "up to date" for edits or for readers. They're only kept
-// for the programs that import this package, whose code and claims may use them.
+// for the programs that import this package, whose claims may use them.
 
 part of record
-
-// Use `is_outdated_for_readers`, where `is_critical` can't be left out by mistake.
-pub fn Entry.is_outdated(self, translation: Translation, is_critical: Bool = false) -> Bool {
-  @is_outdated_for_readers(translation, is_critical)
-}
 
 pub spec fn Record.counts(self, name: Str, revision: Str) -> Bool {
   @is_present_or_corrected(name, revision)

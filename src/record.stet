@@ -4,80 +4,9 @@ part old_names
 
 import json { Json }
 import ./corrected { Corrected }
+import ./entry { Entry, Translation, is_white_space }
 import ./language { Language }
-
-// Names one version of a field's source text. It may be a counter, a date or a hash, since
-// revisions are only compared for equality. It can't be empty, or two revisions that were both
-// left unset would make an outdated translation look up to date.
-pub type Revision = Text where not it.is_empty(), "can't be empty"
-
-// Exports often write "" for a translation that's missing, so a blank has to say that it's meant.
-pub data Translation { text: Text = "", is_blank: Bool = false, made_from: Revision }
-  where is_blank == text.is_empty(), "must have either a text or is_blank"
-
-// This is true of "" too. `Str.is_blank` won't do, since it also counts zero-width characters,
-// which aren't white space in Unicode's sense.
-fn is_white_space(text: Str) -> Bool { text.chars.all(char => char.is_space()) }
-
-// One field of a record: its source text, the revision of that text, and its translations.
-pub data Entry {
-  text: Text,
-  revision: Revision,
-  translations: Map<Language, Translation> = Map(),
-  // The source text of each other revision that the field has had. One is kept even if nothing here
-  // was made from it, since its translation may still be on its way.
-  earlier: Map<Revision, Text> = Map(),
-  // The other revisions that only corrections have followed. It's none, and not empty, so that it's
-  // left out of an uncorrected field's JSON.
-  corrected: Corrected? = none,
-}
-
-// Whether a revision is the field's present one, or only corrections have followed it.
-//
-// For edits, that's all that it takes for a translation of the revision to be up to date, since
-// only a schema says which fields are critical. Readers ask more of a critical field.
-pub fn Entry.is_present_or_corrected(self, revision: Str) -> Bool {
-  revision == @revision or (@corrected is some(corrected) and corrected.has(revision))
-}
-
-// For readers, corrections keep none of a critical field's translations.
-pub fn Entry.is_outdated_for_readers(self, translation: Translation, is_critical: Bool) -> Bool {
-  if is_critical { return translation.made_from != @revision }
-  not @is_present_or_corrected(translation.made_from)
-}
-
-fn Entry.can_replace(self, stored: Translation, made_from: Str) -> Bool {
-  if made_from == @revision or not @is_present_or_corrected(stored.made_from) { return true }
-  if stored.made_from == @revision { return false }
-  @corrected is some(corrected) and corrected.is_as_recent(made_from, stored.made_from)
-}
-
-fn Entry.text_at(self, revision: Str) -> read Text? {
-  if revision == @revision { @text } else { @earlier.get(revision) }
-}
-
-// Why the field can't take this source text under this revision, or none if it can.
-fn Entry.refusal_of(self, text: Str, revision: Str) -> Refusal? {
-  if @text_at(revision) is some(was) {
-    return if was == text { none } else { :reused_revision }
-  }
-
-  is_translated = @translations.any((_, translation) => translation.made_from == revision)
-  if is_translated { :translated_revision } else { none }
-}
-
-// Moves to another revision, and keeps the present text among the earlier ones.
-fn Entry.revise(edit self, text: Str, take revision: Revision) {
-  _ = @earlier.swap_remove(revision)
-  @earlier[@revision] = replace(edit @text, text)
-  @revision = revision
-}
-
-fn Entry.drop_white_space(edit self) {
-  @translations.retain(
-    (_, translation) => translation.is_blank or not is_white_space(translation.text)
-  )
-}
+import ./refusal { RecordError }
 
 // `language` is the language of the source text. The claims mean "up to date" and "outdated" as
 // edits do, so they take no account of which fields are critical.
@@ -172,32 +101,6 @@ pub type SavedRecord { language: Language, fields: Map<Text, Entry> }
     "can't have a field's present revision among its earlier ones"
 
 pub SavedRecord is Json
-
-pub type Refusal =
-  | empty_revision
-  | reused_revision
-  | empty_text
-  | no_source
-  | source_language
-  | translated_revision
-  | outdated_translation
-
-pub data RecordError { field: Text, reason: Refusal }
-
-pub RecordError is Shown {
-  fn text(self) -> Text { "the field \"{@field}\" {explain(@reason)}" }
-}
-
-table explain(reason: Refusal) -> Text {
-  :empty_revision       => "was given an empty revision"
-  :reused_revision      => "needs a new revision for its new source text"
-  :empty_text           => "was given an empty translation: leave it out, or use set_blank"
-  :no_source            => "has no source text to translate"
-  :source_language      => "can't be translated into the language of its source"
-  :translated_revision  => "has translations of an unknown text with that revision: "
-    + "use another revision, or remove those translations first"
-  :outdated_translation => "has a current translation in that language, which an outdated one can't replace"
-}
 
 pub fn Record.new(take language: Language) -> Record {
   claim result.language == old language and result.fields.is_empty()

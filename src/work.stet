@@ -2,7 +2,8 @@
 
 import ./language { Language }
 import ./reader { Reader }
-import ./record { Record, Revision }
+import ./record { Record }
+import ./revision { Revision }
 import ./rules { is_listed, is_needed, is_owed, lists_work }
 import ./schema { Field }
 
