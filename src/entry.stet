@@ -66,6 +66,14 @@ internal fn Entry.refusal_of(self, text: Str, revision: Str) -> Refusal? {
   if is_translated { :translated_revision } else { none }
 }
 
+// Adds the present revision to the corrected ones, before a correction moves on to `next`.
+internal fn Entry.extend_corrected(edit self, next: Str) {
+  var corrected = @corrected.take() else Corrected()
+  corrected.remove(next)
+  corrected.add(@revision)
+  @corrected = corrected
+}
+
 // Moves to another revision, and keeps the present text among the earlier ones.
 internal fn Entry.revise(edit self, text: Str, take revision: Revision) {
   _ = @earlier.swap_remove(revision)

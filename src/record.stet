@@ -3,7 +3,6 @@
 part old_names, record_json, record_terms
 
 import json { Json }
-import ./corrected { Corrected }
 import ./entry { Entry, Translation, is_white_space }
 import ./language { Language }
 import ./refusal { RecordError }
@@ -108,12 +107,7 @@ pub fn Record.set_source(edit self, field: Str, text: Str, revision: Str) fails 
 
   claim @has_only_revised(old self, field, revision)
 
-  if revision.is_empty() { fail RecordError { field, reason: :empty_revision } }
-  edit entry = @fields.get_or_insert(field, Entry { text, revision })
-  if entry.refusal_of(text, revision) is some(reason) { fail RecordError { field, reason } }
-  if entry.revision == revision { return }
-  entry.corrected = none
-  entry.revise(text, revision)
+  change_source(edit @fields, field, text, revision, :ordinary)
 }
 
 // Changes a field's source text without changing its meaning, so translations that were up to date
@@ -147,14 +141,33 @@ pub fn Record.correct_source(edit self, field: Str, text: Str, revision: Str) fa
 
   claim @has_only_revised(old self, field, revision)
 
+  change_source(edit @fields, field, text, revision, :correction)
+}
+
+type SourceChange = ordinary | correction
+
+// The two kinds differ only in whether they may add a field, and in what becomes of its corrected
+// revisions. This isn't a method, since Record's claims let only those two change a source text.
+fn change_source(
+  edit fields: Map<Text, Entry>,
+  field: Str,
+  text: Str,
+  revision: Str,
+  change: SourceChange,
+) {
   if revision.is_empty() { fail RecordError { field, reason: :empty_revision } }
-  edit entry = @fields.get(field) else fail RecordError { field, reason: :no_source }
+  edit entry = match change {
+    :ordinary => fields.get_or_insert(field, Entry { text, revision })
+    :correction => fields.get(field) else fail RecordError { field, reason: :no_source }
+  }
+
   if entry.refusal_of(text, revision) is some(reason) { fail RecordError { field, reason } }
   if entry.revision == revision { return }
-  var corrected = entry.corrected.take() else Corrected()
-  corrected.remove(revision)
-  corrected.add(entry.revision)
-  entry.corrected = corrected
+  match change {
+    :ordinary => entry.corrected = none
+    :correction => entry.extend_corrected(revision)
+  }
+
   entry.revise(text, revision)
 }
 
