@@ -1,11 +1,14 @@
 // The harms that must never come to a reader, for any record, schema, reader and policy. This file
-// is only here for its proofs, and the package's users can't import it.
+// is only here for its proofs, and the package's users can't import it. Its three sections are
+// about results, edits and chains.
 
 import ./multilingual { Fallbacks, Field, Language, Policy, Reader, Record, Schema, resolve }
 import ./src/chain { is_ahead, keeps_its_turn }
 import ./src/fallbacks { own_chain }
 import ./src/header { Header }
 import ./src/rules
+
+// 1. Results: what `resolve` gives a reader.
 
 pub fn linked_fields_share_a_language(
   record: Record,
@@ -62,12 +65,111 @@ pub fn critical_fields_are_current(
   )
 }
 
+// If a group is up to date in the reader's first language, nothing from another language shows
+// through, even where it's blank.
+pub fn blanks_stay_blank(
+  record: Record,
+  schema: Schema,
+  reader: Reader,
+  policy: Policy,
+) -> ProofOnly<Bool> {
+  claim if succeeds { result }
+
+  page = resolve(record, schema, reader, policy)
+  prove every group in schema.groups {
+    if reader.chain.first() is some(first)
+        and every field in group { rules.is_up_to_date_for_readers(record, field, first) } {
+      rules.is_usable(record, group, first, false) and rules.is_usable(record, group, first, true)
+    }
+  }
+
+  proof_only(
+    every group in schema.groups {
+      if reader.chain.first() is some(first)
+          and every field in group { rules.is_up_to_date_for_readers(record, field, first) } {
+        every field in group {
+          if record.fields[field.name].translations[first].is_blank {
+            page.values[field.name].is_empty()
+          }
+        }
+      }
+    }
+  )
+}
+
+// The README's way to list a backlog: whatever isn't up to date in a language is listed under that
+// language's own tag, whatever the source language is.
+pub fn backlog_is_whole(
+  record: Record,
+  schema: Schema,
+  language: Language,
+  policy: Policy,
+) -> ProofOnly<Bool> {
+  claim if succeeds { result }
+
+  var fallbacks = Fallbacks()
+  fallbacks[language] = []
+  reader = Reader([language], fallbacks)
+  prove reader.chain[0] == language
+  page = resolve(record, schema, reader, policy)
+  prove every group in schema.groups {
+    every field in group {
+      if record.fields.has(field.name) and language != record.language {
+        shown = page.languages[field.name]
+        rules.lists_work(page.work, record, field, reader, shown)
+          and (rules.is_up_to_date_for_readers(record, field, language)
+            or rules.is_owed(record, field, reader, shown, language))
+      }
+    }
+  }
+
+  proof_only(
+    every group in schema.groups {
+      every field in group {
+        if record.fields.has(field.name) and language != record.language {
+          rules.is_up_to_date_for_readers(record, field, language)
+            or any item in page.work { item.field == field.name and item.language == language }
+        }
+      }
+    }
+  )
+}
+
+// 2. Edits: what they can and can't do to a record, and to what its readers are shown.
+
 pub type Edit =
   | source(field: Text, text: Text, revision: Text)
   | correction(field: Text, text: Text, revision: Text)
   | translation(field: Text, language: Language, text: Text, made_from: Text)
   | blank(field: Text, language: Language, made_from: Text)
   | removal(field: Text, language: Language)
+
+fn apply(edit record: Record, change: Edit) {
+  match change {
+    :source(field, text, revision) => record.set_source(field, text, revision)
+    :correction(field, text, revision) => record.correct_source(field, text, revision)
+    :translation(field, language, text, made_from) =>
+      record.set_translation(field, language, text, made_from)
+    :blank(field, language, made_from) => record.set_blank(field, language, made_from)
+    :removal(field, language) => _ = record.remove_translation(field, language)
+  }
+}
+
+// Whether any of the edits is a correction of this field.
+spec fn corrects(edits: [Edit], name: Text) -> Bool {
+  any change in edits { change is :correction(field, _, _) and field == name }
+}
+
+// Whether any of the edits tries to give this field this revision.
+spec fn gives(edits: [Edit], name: Text, wanted: Text) -> Bool {
+  any change in edits {
+    match change {
+      :source(field, _, revision) | :correction(field, _, revision) =>
+        field == name and revision == wanted
+      else => false
+    }
+  }
+}
 
 // A translator works from the record as it's `seen`. If a critical field's text is different after
 // any edits, then nothing that they made from it is shown, whenever it was stored. Under the
@@ -105,10 +207,6 @@ pub fn changed_text_retires_its_translations(
       }
     }
   )
-}
-
-spec fn corrects(edits: [Edit], name: Text) -> Bool {
-  any change in edits { change is :correction(field, _, _) and field == name }
 }
 
 // Once a critical field is reworded, no later edit or correction lets an older translation be
@@ -189,16 +287,6 @@ pub fn older_text_replaces_nothing(
   )
 }
 
-spec fn gives(edits: [Edit], name: Text, wanted: Text) -> Bool {
-  any change in edits {
-    match change {
-      :source(field, _, revision) | :correction(field, _, revision) =>
-        field == name and revision == wanted
-      else => false
-    }
-  }
-}
-
 // A correction under a new revision moves no reader to another language, for any field, and changes
 // nothing about what's reported as outdated. If the field is critical, that goes for the other
 // groups.
@@ -274,47 +362,19 @@ proof fn same_best(a: Record, b: Record, group: [Field], chain: [Language], poli
   }
 }
 
-fn apply(edit record: Record, change: Edit) {
-  match change {
-    :source(field, text, revision) => record.set_source(field, text, revision)
-    :correction(field, text, revision) => record.correct_source(field, text, revision)
-    :translation(field, language, text, made_from) =>
-      record.set_translation(field, language, text, made_from)
-    :blank(field, language, made_from) => record.set_blank(field, language, made_from)
-    :removal(field, language) => _ = record.remove_translation(field, language)
-  }
-}
+// 3. Chains: which languages a reader tries, and in what order.
 
-// If a group is up to date in the reader's first language, nothing from another language shows
-// through, even where it's blank.
-pub fn blanks_stay_blank(
-  record: Record,
-  schema: Schema,
-  reader: Reader,
-  policy: Policy,
-) -> ProofOnly<Bool> {
-  claim if succeeds { result }
+// Whatever tag a reader sends, its parents can only add so many languages to their chain.
+pub fn ancestors_are_few(tag: Str) -> Int {
+  claim if succeeds { result <= 255 }
 
-  page = resolve(record, schema, reader, policy)
-  prove every group in schema.groups {
-    if reader.chain.first() is some(first)
-        and every field in group { rules.is_up_to_date_for_readers(record, field, first) } {
-      rules.is_usable(record, group, first, false) and rules.is_usable(record, group, first, true)
-    }
+  var language = Language(tag), count = 0
+  while language.parent() is some(parent) {
+    language = parent
+    count += 1
   }
 
-  proof_only(
-    every group in schema.groups {
-      if reader.chain.first() is some(first)
-          and every field in group { rules.is_up_to_date_for_readers(record, field, first) } {
-        every field in group {
-          if record.fields[field.name].translations[first].is_blank {
-            page.values[field.name].is_empty()
-          }
-        }
-      }
-    }
-  )
+  count
 }
 
 // If a group is up to date in a language that the reader asked for, then whatever the fallbacks,
@@ -435,56 +495,5 @@ pub fn unpublished_and_refused_stay_unseen(
       and every item in page.work {
         published.has(item.language) and not header.refuses(item.language)
       }
-  )
-}
-
-// Whatever tag a reader sends, its parents can only add so many languages to their chain.
-pub fn ancestors_are_few(tag: Str) -> Int {
-  claim if succeeds { result <= 255 }
-
-  var language = Language(tag), count = 0
-  while language.parent() is some(parent) {
-    language = parent
-    count += 1
-  }
-
-  count
-}
-
-// The README's way to list a backlog: whatever isn't up to date in a language is listed under that
-// language's own tag, whatever the source language is.
-pub fn backlog_is_whole(
-  record: Record,
-  schema: Schema,
-  language: Language,
-  policy: Policy,
-) -> ProofOnly<Bool> {
-  claim if succeeds { result }
-
-  var fallbacks = Fallbacks()
-  fallbacks[language] = []
-  reader = Reader([language], fallbacks)
-  prove reader.chain[0] == language
-  page = resolve(record, schema, reader, policy)
-  prove every group in schema.groups {
-    every field in group {
-      if record.fields.has(field.name) and language != record.language {
-        shown = page.languages[field.name]
-        rules.lists_work(page.work, record, field, reader, shown)
-          and (rules.is_up_to_date_for_readers(record, field, language)
-            or rules.is_owed(record, field, reader, shown, language))
-      }
-    }
-  }
-
-  proof_only(
-    every group in schema.groups {
-      every field in group {
-        if record.fields.has(field.name) and language != record.language {
-          rules.is_up_to_date_for_readers(record, field, language)
-            or any item in page.work { item.field == field.name and item.language == language }
-        }
-      }
-    }
   )
 }
