@@ -231,7 +231,7 @@ For every edit of a record (src/record.stet and proved.stet), where "up to date"
 - After a correction, a field's up-to-date revisions are exactly those from before and the one that it gave, which is now the most recent. The others keep their order. Until its first correction, and after `set_source` with another revision, only its present revision is up to date.
 - A correction under a new revision changes neither the language that any reader gets for any field, nor which fields are reported as outdated. If the corrected field is critical, that holds outside its group.
 - If you change a critical field's text, in any number of edits or corrections, no translation of the revision that you started from is shown, even one that arrives late.
-- Once `set_source` gives a critical field another revision, later corrections don't bring its old translations back. It only shows translations of that revision, or of one that you've given the field since.
+- Under `:skip_outdated`, once `set_source` gives any field another revision, later corrections don't bring its old translations back. It only shows translations of that revision, or of one that you've given the field since.
 
 For `Reader(preferences, fallbacks)`, with any preferences and fallbacks (src/reader.stet, src/chain.stet and proved.stet):
 - Building the chain ends and never panics, even if fallbacks form a cycle.

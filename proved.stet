@@ -32,9 +32,9 @@ pub fn linked_fields_share_a_language(
   )
 }
 
-// A critical field shows the source text, or a translation that was made from it. Under the default
-// policy, any other field may also show a translation of a text that the source only corrects.
-pub fn critical_fields_are_current(
+// Under every policy, a critical field shows its source text, or a translation of its present
+// revision.
+pub fn critical_fields_show_their_present_revision(
   record: Record,
   schema: Schema,
   reader: Reader,
@@ -46,16 +46,37 @@ pub fn critical_fields_are_current(
   proof_only(
     every group in schema.groups {
       every field in group {
-        if (field.is_critical or policy == :skip_outdated)
-            and record.fields.get(field.name) is some(entry) {
+        if field.is_critical and record.fields.get(field.name) is some(entry) {
+          shown = resolved.values[field.name]
+          if entry.translations.get(resolved.languages[field.name]) is some(translation) {
+            shown == translation.text and translation.made_from == entry.revision
+          } else {
+            shown == entry.text
+          }
+        }
+      }
+    }
+  )
+}
+
+// Under the default policy, every field shows its source text, or a translation of its present
+// revision or of one that only corrections have followed.
+pub fn default_policy_shows_nothing_outdated(
+  record: Record,
+  schema: Schema,
+  reader: Reader,
+) -> ProofOnly<Bool> {
+  claim if succeeds { result }
+
+  resolved = resolve(record, schema, reader, :skip_outdated)
+  proof_only(
+    every group in schema.groups {
+      every field in group {
+        if record.fields.get(field.name) is some(entry) {
           shown = resolved.values[field.name]
           if entry.translations.get(resolved.languages[field.name]) is some(translation) {
             shown == translation.text
-              and if field.is_critical {
-                translation.made_from == entry.revision
-              } else {
-                record.is_present_or_corrected(field.name, translation.made_from)
-              }
+              and record.is_present_or_corrected(field.name, translation.made_from)
           } else {
             shown == entry.text
           }
@@ -209,8 +230,10 @@ pub fn changed_text_retires_its_translations(
   )
 }
 
-// Once a critical field is reworded, no later edit or correction lets an older translation be
-// shown, unless it gives the field that translation's own revision again.
+// Under the default policy, once `set_source` gives a field another revision, no later edit or
+// correction lets an older translation be shown, unless it gives the field that translation's own
+// revision again. This matters for the fields that aren't critical. It holds for critical ones too,
+// under every policy, but `critical_fields_show_their_present_revision` says more of those.
 pub fn rewording_outlasts_corrections(
   before: Record,
   name: Text,
