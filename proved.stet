@@ -3,9 +3,10 @@
 // about results, edits and chains.
 
 import ./multilingual { Fallbacks, Field, Language, Policy, Reader, Record, Schema, resolve }
-import ./src/chain { is_ahead, keeps_its_turn }
+import ./src/chain { keeps_its_turn }
 import ./src/fallbacks { own_chain }
 import ./src/header { Header }
+import ./src/order { is_ahead }
 import ./src/rules
 
 // 1. Results: what `resolve` gives a reader.

@@ -6,6 +6,7 @@ import ./fallbacks {
   Fallbacks, OwnChains, is_chain_from, is_closed, is_reached, leads_to, own_chain,
 }
 import ./language { Language }
+import ./order { is_ahead, keeps_order }
 
 // Where a language goes in the chain. Lower is earlier.
 type Rank {
@@ -123,21 +124,6 @@ fn rank_fallbacks(edit ranks: Ranks, asked: Set<Language>, owner: Int, own: [Lan
       rank = Rank { place, owner, at }
       edit earliest = ranks.get_or_insert(language, rank)
       if rank < earliest { earliest = rank }
-    }
-  }
-}
-
-// Whether a list has both languages, and first names `a` before it first names `b`.
-pub spec fn is_ahead(languages: [Language], a: Language, b: Language) -> Bool {
-  languages.find(a) is some(i) and languages.find(b) is some(j) and i < j
-}
-
-pub spec fn keeps_order(chain: [Language], preferences: [Language]) -> Bool {
-  every j, later in chain {
-    every i in 0..j {
-      if preferences.has(chain[i]) and preferences.has(later) {
-        is_ahead(preferences, chain[i], later)
-      }
     }
   }
 }

@@ -1,11 +1,16 @@
 // What one language falls back to, whatever else its reader asked for.
 
-import ./chain { is_ahead }
 import ./language { Language }
+import ./order { is_ahead }
 
 // What to try after a language, best first. An entry takes the place of the language's parent, so
 // an empty one means that nothing is tried for it, and that it needs its own translations.
 pub type Fallbacks = Map<Language, List<Language>>
+
+// The languages of a chain that were given an empty list of fallbacks.
+pub fn standalone_in(chain: [Language], fallbacks: Fallbacks) -> Set<Language> {
+  Set.of(chain.filter(language => fallbacks.get(language)?.size == 0))
+}
 
 // The chain that a preference would have alone. It may name a language again, which changes
 // nothing.

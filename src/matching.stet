@@ -1,9 +1,9 @@
 // Matches what a reader asked for to the languages that are published.
 
-import ./chain { keeps_order }
-import ./fallbacks { Fallbacks }
+import ./chain { plain_chain }
+import ./fallbacks { Fallbacks, standalone_in }
 import ./language { Family, Language }
-import ./reader { Reader }
+import ./order { keeps_order }
 
 // Returns a matched reader's chain, which has only languages that are `offered`. With
 // `accepts_any`, those that the preferences don't lead to go last.
@@ -21,13 +21,13 @@ pub fn matched_chain(
 
   claim keeps_order(result, preferences)
 
-  plain = Reader(preferences, with_traditional_chinese(fallbacks))
-  kin_after = place_kin(plain, offered)
+  plain = plain_chain(preferences, with_traditional_chinese(fallbacks))
+  kin_after = place_kin(plain, standalone_in(plain, fallbacks), offered)
 
   var chain = Set<Language>()
-  for at, language in plain.chain {
+  for at, language in plain {
     invariant every each in chain { offered.has(each) }
-    invariant every i, each in plain.chain { chain.has(each) == (i < at and offered.has(each)) }
+    invariant every i, each in plain { chain.has(each) == (i < at and offered.has(each)) }
     invariant keeps_order(chain.keys(), preferences)
 
     if offered.has(language) { chain.add(language) }
@@ -52,18 +52,22 @@ const traditional_regions = [Language("zh-TW"), Language("zh-HK"), Language("zh-
 
 // Lists the offered languages that a plain chain lacks, by the place in it that they go after. At
 // each place, those with the same region as their first kin in that chain go first.
-fn place_kin(plain: Reader, offered: Set<Language>) -> Map<Int, List<Language>> {
+fn place_kin(
+  plain: [Language],
+  standalone: Set<Language>,
+  offered: Set<Language>,
+) -> Map<Int, List<Language>> {
   claim every _, kin in result {
-    every language in kin { offered.has(language) and not plain.chain.has(language) }
+    every language in kin { offered.has(language) and not plain.has(language) }
   }
 
-  families = plain.chain.map(language => language.family())
+  families = plain.map(language => language.family())
   var kin_after = Map<Int, List<Language>>()
   for language in offered {
     invariant every place, _ in kin_after { 0 <= place < families.size }
 
-    if plain.chain.has(language) { continue }
-    place = place_of(language.family(), plain, families) else continue
+    if plain.has(language) { continue }
+    place = place_of(language.family(), plain, families, standalone) else continue
     kin_after.get_or_insert(place, []).push(language)
   }
 
@@ -76,21 +80,27 @@ fn place_kin(plain: Reader, offered: Set<Language>) -> Map<Int, List<Language>> 
 }
 
 // The region of a family's first language in a plain chain, whether or not that can be an anchor.
-fn first_region(family: Family, plain: Reader, families: [Family]) -> Text? {
-  require families.size == plain.chain.size
+fn first_region(family: Family, plain: [Language], families: [Family]) -> Text? {
+  require families.size == plain.size
 
-  plain.chain[try families.find(family)].region()
+  plain[try families.find(family)].region()
 }
 
 // Finds a family's anchor in a plain chain, and returns the last place in the run of kin that it
-// begins. `families` has the family of each language in that chain.
-fn place_of(family: Family, plain: Reader, families: [Family]) -> Int? {
-  require families.size == plain.chain.size
+// begins. `families` has the family of each language in that chain, and none in `standalone` can be
+// an anchor.
+fn place_of(
+  family: Family,
+  plain: [Language],
+  families: [Family],
+  standalone: Set<Language>,
+) -> Int? {
+  require families.size == plain.size
   claim if result is some(found) { 0 <= found < families.size }
 
   var anchor: Int? = none
-  for at, language in plain.chain {
-    if families[at] != family or plain.standalone.has(language) { continue }
+  for at, language in plain {
+    if families[at] != family or standalone.has(language) { continue }
     if anchor is none or language.tag == family.bare { anchor = at }
   }
 

@@ -1,10 +1,11 @@
 // A reader's preferences, expanded into the chain of languages to try.
 
-import ./chain { keeps_order, plain_chain, waits_its_turn, waits_no_longer }
-import ./fallbacks { Fallbacks, is_closed, is_reached, own_chain }
+import ./chain { plain_chain, waits_its_turn, waits_no_longer }
+import ./fallbacks { Fallbacks, is_closed, is_reached, own_chain, standalone_in }
 import ./header { Header }
 import ./language { Language }
 import ./matching { matched_chain }
+import ./order { keeps_order }
 
 // Make one for each reader, and use it for all the records that they see.
 pub type Reader {
@@ -100,6 +101,6 @@ fn with_chain(take chain: List<Language>, fallbacks: Fallbacks) -> Reader {
 
   places = Set.of(chain)
   parent_at = chain.map(language => places.position(try language.parent()))
-  standalone = Set.of(chain.filter(language => fallbacks.get(language)?.size == 0))
+  standalone = standalone_in(chain, fallbacks)
   Reader { chain, parent_at, standalone }
 }
