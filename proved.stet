@@ -3,7 +3,7 @@
 // about results, edits and chains.
 
 import ./multilingual { Fallbacks, Field, Language, Policy, Reader, Record, Schema, resolve }
-import ./src/chain { keeps_its_turn }
+import ./src/chain { follows_own_chain }
 import ./src/fallbacks { own_chain }
 import ./src/header { Header }
 import ./src/order { is_ahead }
@@ -480,7 +480,7 @@ pub proof fn no_fallback_jumps_ahead(
   }
 
   chain = Reader(preferences, fallbacks).chain
-  if preferences.first_where(each => keeps_its_turn(chain, fallback, own_chain(each, fallbacks)))
+  if preferences.first_where(each => follows_own_chain(chain, fallback, own_chain(each, fallbacks)))
       is some(owner) {
     own = own_chain(owner, fallbacks)
     prove is_ahead(own, owner, fallback)

@@ -32,7 +32,7 @@ pub fn plain_chain(preferences: [Language], fallbacks: Fallbacks) -> List<Langua
   }
 
   claim is_closed(result, fallbacks)
-  claim waits_its_turn(result, preferences, fallbacks)
+  claim every_fallback_waits(result, preferences, fallbacks)
   claim every owner in preferences {
     own_chain(owner, fallbacks).first() == owner
       and waits_no_longer(result, preferences, own_chain(owner, fallbacks))
@@ -41,7 +41,7 @@ pub fn plain_chain(preferences: [Language], fallbacks: Fallbacks) -> List<Langua
   asked = in_order(preferences)
   ranks = rank_all(asked, fallbacks)
   chain = by_rank(ranks)
-  proof keeps_turns(chain, preferences, asked, ranks, fallbacks)
+  proof none_is_early(chain, preferences, asked, ranks, fallbacks)
   proof all_are_reached(chain, preferences, fallbacks)
   proof none_is_left_out(chain, asked, ranks, fallbacks)
   prove every owner in preferences {
@@ -101,7 +101,8 @@ fn rank_fallbacks(edit ranks: Ranks, asked: Set<Language>, owner: Int, own: [Lan
   claim ranks_preferences(ranks, asked)
   claim only_advances(ranks, old ranks)
   claim every language, rank in ranks {
-    (old ranks).get(language) == rank or (rank.owner == owner and has_waited(ranks, language, own))
+    (old ranks).get(language) == rank
+      or (rank.owner == owner and has_rank_from(ranks, language, own))
   }
 
   claim is_prompt(ranks, asked, own)
@@ -111,7 +112,7 @@ fn rank_fallbacks(edit ranks: Ranks, asked: Set<Language>, owner: Int, own: [Lan
     invariant ranks_preferences(ranks, asked)
     invariant only_advances(ranks, old ranks)
     invariant every each, rank in ranks {
-      (old ranks).get(each) == rank or (rank.owner == owner and has_waited(ranks, each, own))
+      (old ranks).get(each) == rank or (rank.owner == owner and has_rank_from(ranks, each, own))
     }
 
     invariant every done in 0..at { is_below(ranks, own[done], Rank { place, owner, at }) }
@@ -129,18 +130,21 @@ fn rank_fallbacks(edit ranks: Ranks, asked: Set<Language>, owner: Int, own: [Lan
 }
 
 // Whether each fallback comes after all that's ahead of it in some preference's own chain.
-pub spec fn waits_its_turn(
+pub spec fn every_fallback_waits(
   chain: [Language],
   preferences: [Language],
   fallbacks: Fallbacks,
 ) -> Bool {
   every fallback in chain {
-    preferences.has(fallback)
-      or any owner in preferences { keeps_its_turn(chain, fallback, own_chain(owner, fallbacks)) }
+    preferences.has(fallback) or any owner in preferences {
+      follows_own_chain(chain, fallback, own_chain(owner, fallbacks))
+    }
   }
 }
 
-pub spec fn keeps_its_turn(chain: [Language], fallback: Language, own: [Language]) -> Bool {
+// Whether an own chain has this fallback, and all that's ahead of it there is ahead of it in
+// `chain`.
+pub spec fn follows_own_chain(chain: [Language], fallback: Language, own: [Language]) -> Bool {
   own.has(fallback) and every other: Language {
     if is_ahead(own, other, fallback) { is_ahead(chain, other, fallback) }
   }

@@ -18,7 +18,7 @@ spec fn only_advances(ranks: Ranks, before: Ranks) -> Bool {
 
 // Whether a language has its rank from this own chain, and ranks after all that's ahead of it
 // there.
-spec fn has_waited(ranks: Ranks, language: Language, own: [Language]) -> Bool {
+spec fn has_rank_from(ranks: Ranks, language: Language, own: [Language]) -> Bool {
   ranks.get(language) is some(rank)
     and 0 < rank.at < own.size
     and own[rank.at] == language
@@ -43,7 +43,7 @@ spec fn is_ranked(ranks: Ranks, asked: Set<Language>, fallbacks: Fallbacks, coun
     and (every language, rank in ranks {
       asked.has(language)
         or (0 <= rank.owner < count
-          and has_waited(ranks, language, own_chain(asked.key_at(rank.owner), fallbacks)))
+          and has_rank_from(ranks, language, own_chain(asked.key_at(rank.owner), fallbacks)))
     })
     and every owner in 0..count {
       own = own_chain(asked.key_at(owner), fallbacks)
@@ -71,7 +71,7 @@ spec fn is_sorted(chain: [Language], ranks: Ranks) -> Bool {
     }
 }
 
-proof fn keeps_turns(
+proof fn none_is_early(
   chain: [Language],
   preferences: [Language],
   asked: Set<Language>,
@@ -80,18 +80,18 @@ proof fn keeps_turns(
 ) {
   require is_set_of(asked, preferences), is_sorted(chain, ranks)
   require is_ranked(ranks, asked, fallbacks, asked.size)
-  claim waits_its_turn(chain, preferences, fallbacks)
+  claim every_fallback_waits(chain, preferences, fallbacks)
 
   prove every fallback in chain {
     if not asked.has(fallback) {
       owner = asked.key_at(ranks[fallback].owner)
-      preferences.has(owner) and keeps_its_turn(chain, fallback, own_chain(owner, fallbacks))
+      preferences.has(owner) and follows_own_chain(chain, fallback, own_chain(owner, fallbacks))
     }
   }
 }
 
 proof fn all_are_reached(chain: [Language], preferences: [Language], fallbacks: Fallbacks) {
-  require waits_its_turn(chain, preferences, fallbacks)
+  require every_fallback_waits(chain, preferences, fallbacks)
   require every owner in preferences {
     is_chain_from(owner, own_chain(owner, fallbacks), fallbacks)
   }
@@ -101,7 +101,7 @@ proof fn all_are_reached(chain: [Language], preferences: [Language], fallbacks: 
   } by {
     if not preferences.has(language)
         and preferences.first_where(
-          each => keeps_its_turn(chain, language, own_chain(each, fallbacks))
+          each => follows_own_chain(chain, language, own_chain(each, fallbacks))
         ) is some(owner) {
       one_is_reached(chain, at, owner, own_chain(owner, fallbacks), fallbacks)
     }
@@ -116,7 +116,7 @@ proof fn one_is_reached(
   fallbacks: Fallbacks,
 ) {
   require 0 <= at < chain.size, chain[at] != owner
-  require is_chain_from(owner, own, fallbacks), keeps_its_turn(chain, chain[at], own)
+  require is_chain_from(owner, own, fallbacks), follows_own_chain(chain, chain[at], own)
   claim is_reached(chain[at], chain[..at], fallbacks)
 
   if own.find(chain[at]) is some(i)

@@ -12,8 +12,12 @@ pub fn standalone_in(chain: [Language], fallbacks: Fallbacks) -> Set<Language> {
   Set.of(chain.filter(language => fallbacks.get(language)?.size == 0))
 }
 
-// The chain that a preference would have alone. It may name a language again, which changes
-// nothing.
+// The chain that a preference would have alone.
+//
+// It may name a language twice. The walk from `top` is shared by all the forms of a language, so it
+// doesn't know which ones were climbed through, and its fallbacks can lead back to them: with
+// [de-CH] for de, de-CH gets de-CH, de, de-CH. That's harmless. Such a language only leads up to
+// `top` again, so it brings in nothing new, and a reader's chain keeps just its earliest place.
 pub spec fn own_chain(preference: Language, fallbacks: Fallbacks) -> [Language] {
   opaque
 

@@ -1,6 +1,6 @@
 // A reader's preferences, expanded into the chain of languages to try.
 
-import ./chain { plain_chain, waits_its_turn, waits_no_longer }
+import ./chain { every_fallback_waits, plain_chain, waits_no_longer }
 import ./fallbacks { Fallbacks, is_closed, is_reached, own_chain, standalone_in }
 import ./header { Header }
 import ./language { Language }
@@ -39,7 +39,7 @@ pub fn Reader.new(preferences: [Language], fallbacks: Fallbacks = Map()) -> Read
   claim is_closed(result.chain, fallbacks)
 
   // A fallback is put off for just as long as it has to be.
-  claim waits_its_turn(result.chain, preferences, fallbacks)
+  claim every_fallback_waits(result.chain, preferences, fallbacks)
   claim every owner in preferences {
     own_chain(owner, fallbacks).first() == owner
       and waits_no_longer(result.chain, preferences, own_chain(owner, fallbacks))
