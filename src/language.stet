@@ -67,6 +67,10 @@ internal data Family {
   script: Text?,
 }
 
+// Chinese that names no script is Traditional (Hant) in these regions, and Simplified elsewhere.
+// That decides its kin, and also where src/matching.stet has it fall back to.
+internal const traditional_regions: List<Text> = ["TW", "HK", "MO"]
+
 internal fn Language.family(self) -> Family {
   subtags = @tag.split('-').list()
   bare = subtags[0]
@@ -75,7 +79,8 @@ internal fn Language.family(self) -> Family {
   if bare != "zh" { return Family { bare, script: none } }
 
   // Chinese is the only language whose script is guessed.
-  Family { bare, script: if subtags.get(1) is some("TW" | "HK" | "MO") { "Hant" } else { "Hans" } }
+  is_traditional = subtags.get(1) is some(second) and traditional_regions.has(second)
+  Family { bare, script: if is_traditional { "Hant" } else { "Hans" } }
 }
 
 // The first subtag of two letters or three digits, after the language and before any extension.

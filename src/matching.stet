@@ -2,7 +2,7 @@
 
 import ./chain { plain_chain }
 import ./fallbacks { Fallbacks, standalone_in }
-import ./language { Family, Language }
+import ./language { Family, Language, traditional_regions }
 import ./order { keeps_order }
 
 // Returns a matched reader's chain, which has only languages that are `offered`. With
@@ -38,17 +38,18 @@ pub fn matched_chain(
   chain.into_list()
 }
 
-// These regions' parent is zh, whose kin are in the other script.
+// Leads zh-TW and the other traditional forms to zh-Hant. Their parent is zh, whose kin are in the
+// other script.
 fn with_traditional_chinese(take fallbacks: Fallbacks) -> Fallbacks {
-  for region in traditional_regions {
-    if not fallbacks.has(region) { fallbacks[region] = [traditional_chinese] }
+  for form in traditional_forms {
+    if not fallbacks.has(form) { fallbacks[form] = [traditional_chinese] }
   }
 
   fallbacks
 }
 
 const traditional_chinese = Language("zh-Hant")
-const traditional_regions = [Language("zh-TW"), Language("zh-HK"), Language("zh-MO")]
+const traditional_forms = traditional_regions.map(region => Language("zh-{region}"))
 
 // Lists the offered languages that a plain chain lacks, by the place in it that they go after. At
 // each place, those with the same region as their first kin in that chain go first.
