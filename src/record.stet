@@ -147,8 +147,9 @@ pub fn Record.correct_source(edit self, field: Str, text: Str, revision: Str) fa
 type SourceChange = ordinary | correction
 
 // The two kinds differ only in whether they may add a field, and in what becomes of its corrected
-// revisions. This isn't a method, since Record's claims let only those two change a source text.
-fn change_source(
+// revisions. This isn't a method, since Record's claims let only `set_source` and `correct_source`
+// change a source text.
+inline fn change_source(
   edit fields: Map<Text, Entry>,
   field: Str,
   text: Str,
