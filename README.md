@@ -1,8 +1,11 @@
 # multilingual
 
-A Stet package that resolves a record with translated fields into one reader's language. It follows fallback chains, keeps linked fields in one language, and passes over translations that were made from outdated text. It uses no files, clock or network.
+This Stet package shows a record with translated fields in the best language that one reader can get. A product listing may have its title in five languages and its warning in only two. The package chooses a language for each field, passes over translations of text that has since changed, and lists what still needs translating. It uses no files, clock or network.
 
-Add it to your program with `stet add PATH/TO/THIS/FOLDER local/multilingual`.
+The example and [Everyday use](#everyday-use) are enough to start with. After them come [the fine rules](#the-fine-rules), [what's proved](#whats-proved) and [what's only tested](#whats-only-tested).
+
+## A first example
+Add the package to your program with `stet add PATH/TO/THIS/FOLDER local/multilingual`, and make this your src/main.stet. Or run the same program from this folder, with `stet run demo/main.stet`.
 
 ```stet
 import local/multilingual { Field, Language, Reader, Record, Schema, resolve }
@@ -46,26 +49,75 @@ to do: warning is outdated in fr
 to do: warning is missing in de
 to do: subtitle is missing in fr
 ```
-The title is German because French lacks its subtitle, the offer is blank in French on purpose, and the French warning is of older text. This program is demo/main.stet.
+The reader asked for Canadian French and then German, so the package tried fr-CA, fr and de. The title is German because French lacks the subtitle that it's linked to. The offer is blank in French on purpose. The warning is English because its French was made from older text.
 
-## Calls
+## Everyday use
+### The main ideas
+- A **record** has fields. Each has a **source text** in the record's own language, and any number of translations.
+- A **revision** names one version of a source text. It's any text that isn't empty, such as a counter or a hash.
+- A translation says which revision it was `made_from`. It's **up to date** if that's the field's present revision, or if a [correction](#fixing-a-typo) has kept it so. Otherwise it's **outdated**.
+- A **blank** is a translation that's empty on purpose. The reader gets the blank, whereas a **missing** translation sends them on to their next language. Blanks go out of date like any other translation.
+- A **schema** lists the fields in groups. The fields of a group are **linked**, so they always come from one language. A **critical** field never shows an outdated translation.
+- A **reader** has a **chain** of languages to try. Each group gets the first one that will do, or else the source text.
+
+### Calls
 | Call | What it does |
 |-|-|
 | `Language(tag)` | Reads a tag such as `pt-BR` or `pt_br`, of up to 255 characters, or fails with `InvalidLanguage`. |
 | `Schema(groups)` | Lists every field that a record may have, or fails with `RepeatedField`. |
-| `Reader(preferences, fallbacks)` | Works out the reader's `chain` of languages. `fallbacks` is optional. |
-| `Reader.match_header(accept_language, published, fallbacks)` | Makes a reader whose `chain` has only published languages, from any Accept-Language value. `fallbacks` is optional. |
-| `Reader.match_preferences(preferences, published, fallbacks)` | The same, from a list of languages. |
 | `Record(language)` | Starts a record whose source text is in that language. |
-| `record.set_source`, `set_translation`, `set_blank` | Add or replace a text, or fail with `RecordError`. A translation that's empty or only white space, in Unicode's sense, is refused with `:empty_text`. All other text is kept as given. |
-| `record.correct_source` | Changes a source text and, unless the field is critical, keeps its translations up to date. It can fail with `RecordError`. |
+| `record.set_source`, `correct_source`, `set_translation`, `set_blank` | Add or replace a text, or fail with `RecordError` if the edit is [refused](#edits-that-are-refused). |
 | `record.translation`, `remove_translation` | Get or remove a field's translation in one language. |
-| `resolve(record, schema, reader, policy)` | Returns `values`, their `languages`, the set of fields shown `outdated`, and `work`. It fails with `UnknownField` if the record has a field that the schema doesn't list. `policy` is optional. |
+| `Reader(preferences, fallbacks)` | Makes a reader from the languages that they asked for, best first. |
+| `Reader.match_header(accept_language, published, fallbacks)` | Makes a reader who only gets published languages, from any Accept-Language value. |
+| `Reader.match_preferences(preferences, published, fallbacks)` | Does the same from a list of languages. |
+| `resolve(record, schema, reader, policy)` | Returns `values`, their `languages`, the set of fields shown `outdated`, and `work`. It fails with `UnknownField` if the record has a field that the schema doesn't list. |
 
-## Fallback chains
-With `Reader(preferences)`, each language that the reader asks for is followed by its parents, so `[fr-CA, de]` tries fr-CA, fr and de. If none will do, the reader gets the source text. A script that a tag names is never dropped, so zh-Hant doesn't lead to zh, though zh-TW does.
+You can leave out `fallbacks` and `policy`.
 
-Nothing else is guessed: en doesn't lead to en-US, nor pt to pt-BR. **If your source or translations have regional tags, use a matched reader (below), or give fallbacks that lead to them.** An entry replaces its language's parent.
+### When a source text changes
+Call `set_source` with the new text and a new revision. The field's translations are then outdated until you store new ones, and the policy that you give `resolve` says whether readers still see them.
+
+| Policy | A field that isn't critical uses an outdated translation |
+|-|-|
+| `:skip_outdated`, the default | never |
+| `:prefer_current` | only if no language in the reader's chain is up to date for its group |
+| `:allow_outdated` | whenever it's the first that's found |
+
+**For a critical field, use a hash of the source text as its revision.** With a counter, a draft and the final text can have the same number, and the draft's translation then passes as up to date.
+
+**The two lenient policies can show a draft's translation.** One that's made from a revision that the field hasn't had yet is only outdated, so readers may see it before you set its source.
+
+### Fixing a typo
+A *correction* is a source edit that you say doesn't change the meaning. Make one with `correct_source`, which takes the same arguments as `set_source`. It keeps the translations that were up to date, so use `set_source` if the meaning may have changed. This program is demo/typo.stet.
+```stet
+import local/multilingual { Field, Language, Reader, Record, Schema, resolve }
+
+fn main() {
+  schema = Schema([[Field { name: "title" }]])
+  french = Language("fr")
+
+  var kettle = Record(Language("en"))
+  kettle.set_source("title", "Ketle", revision: "1")
+  kettle.set_translation("title", french, "Bouilloire", made_from: "1")
+
+  kettle.correct_source("title", "Kettle", revision: "2")
+  Console.print(resolve(kettle, schema, Reader([french])).values["title"])
+
+  kettle.set_source("title", "Steel kettle", revision: "3")
+  Console.print(resolve(kettle, schema, Reader([french])).values["title"])
+}
+```
+```text
+Bouilloire
+Steel kettle
+```
+**A critical field only uses translations of its present revision, whatever was corrected.**
+
+### Falling back to other languages
+With `Reader(preferences)`, each language that the reader asks for is followed by its *parents*, which are its more general forms. So `[fr-CA, de]` tries fr-CA, fr and de. A script that a tag names is never dropped, so zh-Hant doesn't lead to zh, though zh-TW does.
+
+Nothing else is guessed: en doesn't lead to en-US, pt to pt-BR, nor zh-TW to zh-Hant. **If your source or translations have regional tags, use a matched reader (below), or give fallbacks that lead to them.** A language's list of fallbacks takes the place of its parent.
 ```stet
 var fallbacks = Fallbacks()
 fallbacks[Language("pt")] = [Language("pt-BR")]
@@ -73,17 +125,8 @@ fallbacks[Language("zh-TW")] = [Language("zh-Hant")]
 reader = Reader([Language("pt-PT"), Language("zh-TW")], fallbacks)  // pt-PT, pt, pt-BR, zh-TW, zh-Hant
 ```
 
-A preference's *own chain* is the one that it would have alone. In it, each language is followed by its fallbacks and theirs, and keeps the place where it was first named. Several preferences stay in the reader's order, and their own chains are merged:
-- Each fallback waits for every preference that's ahead of it in the own chain. It goes after whichever of those the reader put last, and before their next. So with `[fr, en]` for fr-CA, `[fr-CA, de, fr]` tries fr-CA, de, fr and en.
-- Several at one place keep the order of their own chains, the earlier preference's first.
-- A fallback with several places keeps the earliest.
-
-**Where your own lists overlap, you may have to name the whole order in the first.** With `[pt, es]` for gl and `[es, en]` for pt, gl's chain is gl, pt, en, es. To have es ahead of en, give gl `[pt, es, en]`.
-
-Making a reader takes time for each language of each own chain. That only shows if thousands of preferences each lead to thousands of fallbacks.
-
-## Matching a browser's languages
-A *matched* reader is made from an Accept-Language header's value, or a list of preferences, and the languages that you publish. List those best first, and include your source languages. Repeats are ignored.
+### Matching a browser's languages
+A *matched* reader is made from an Accept-Language header's value, or a list of preferences, and the languages that you publish. List those best first, and include your source languages. Repeats are ignored. The reader's chain has only published languages, and it takes in *kin*, which are other forms of the same language, such as fr-FR for fr-BE. This program is demo/browser.stet.
 ```stet
 import local/multilingual { Field, Language, Reader, Record, Schema, resolve }
 
@@ -115,83 +158,20 @@ title (fr-FR): "Bouilloire"
 offer (zh-Hant): "免運費"
 to do: offer is missing in fr-FR
 ```
-The Belgian offer stays unseen until fr-BE is published. This program is demo/browser.stet.
+The Belgian offer stays unseen until fr-BE is published. The chain may be empty, and the source text is still the last resort, even if its language is unpublished or the header refuses it.
 
-**The header.** Commas separate its items. Each is a tag or `*`, optionally followed by `;q=WEIGHT` or `;Q=WEIGHT`, and spaces and tabs around items and semicolons are ignored. A weight is 0 or 1, optionally with a point and up to three digits, and is at most 1, which is the default. An item that doesn't fit is skipped. Of the rest, only the first for each tag, or for `*`, counts.
-- The *preferences* are the tags with a weight above 0, heaviest first, with ties in the header's order.
-- A language is *refused* if the header's longest tag that equals it, or begins it in whole subtags, has weight 0. So `es;q=0,es-MX` refuses es-ES and not es-MX. `*;q=0` refuses nothing.
+A matched reader resolves like any other, under every policy. So linked fields need the very same tag, and a blank stops the fallback to kin too. **A critical field's blank reaches kin as well.** If you blank a warning in es-ES, a reader of es-AR whose chain begins there gets no warning, even if es-MX has one.
 
-**Kin.** Two tags are *kin* if they have the same first subtag, and the same script or none. Chinese (zh) that names no script counts as Hant if its second subtag is TW, HK or MO, and otherwise as Hans. No other script is guessed, so sr isn't kin to sr-Latn. A private tag, such as x-pseudo, is kin only to itself. **If you publish Serbian by script, give sr a fallback to one that you publish,** such as `[sr-Cyrl]`, or a reader of `sr-RS,sr;q=0.9` gets no Serbian.
+**If you publish Serbian by script, give sr a fallback to one that you publish,** such as `[sr-Cyrl]`. Otherwise a reader of `sr-RS,sr;q=0.9` gets no Serbian.
 
-**Regions.** A tag's *region* is its first subtag of two letters or three digits, after the language and before any extension. Tags without one get no priority by region.
+### Finding what to translate
+`work` has each translation that's `:missing` or `:outdated` in the language that was chosen for a field, or in one that the reader would have preferred. An item has its `field`, `language`, `need`, `is_critical` and the `revision` to translate, and critical ones come first.
 
-**The chain.**
-1. It starts as the chain of `Reader(preferences, fallbacks)`, except that zh-TW, zh-HK and zh-MO each lead to zh-Hant in place of zh, unless you gave that tag an entry.
-2. Each published language that isn't in that chain looks there for an *anchor*: its bare language (fr for fr-FR) if that's there and is kin, and otherwise its first kin. A language that you gave an empty list of fallbacks is no anchor. If it finds one, it goes after the anchor and any kin that directly follow it. Of several at one place, those with the same region as their first kin in the starting chain go first, so `zh-Hant-TW` gets zh-TW before zh-HK. Otherwise your order holds.
-3. If `*` has a weight above 0, the remaining published languages go last, in your order.
-4. Every language that's unpublished or refused is dropped. What they led to stays.
+A reader who isn't matched can ask for any language. So keep only the items for the languages that you publish in, and for their parents, since a field that has neither pt-BR nor pt is listed under pt.
 
-The chain may be empty. The source text is still the last resort, even if its language is refused or unpublished. A matched reader resolves like any other, under every policy, so linked fields need the very same tag, and a blank stops the fallback to kin too. **A critical field's blank reaches kin as well.** If you blank a warning in es-ES, a reader of es-AR whose chain begins there gets no warning, even if es-MX has one.
+For a record's whole *backlog*, resolve it with `Reader([language], fallbacks)` for each language that you publish in. Give that language an empty list of fallbacks, so that the work is listed under its own tag.
 
-## Outdated translations
-A translation, blank or not, is outdated if its `made_from` differs from its field's `revision`, unless a correction (below) has kept it up to date. A revision is any text that isn't empty, such as a counter or a hash of the source text. A record keeps the source text of each revision that a field has had, and `set_source` refuses to give one of them a different text. Going back to an earlier text with its own revision is fine, and makes its translations current again.
-
-**For a critical field, use a hash of the source text as its revision.** With a counter, a draft and the final text can have the same number, and the draft's translation then passes as up to date.
-
-If one of a field's stored translations, blank or not, was made from a revision that's neither its present one nor an earlier one, the record can't know what text was translated. So `set_source` refuses that revision with `:translated_revision`. Use another, or remove those translations first. If you know that one is right, store it again after its source.
-
-A translation that's up to date, or *current*, blank or not, is only replaced by one of the same revision, or of an up-to-date one that the field had more recently. `set_translation` and `set_blank` refuse any other with `:outdated_translation`. Otherwise the last one stored wins. Both refusals apply to every field, critical or not, and are only given if no other reason applies.
-
-| Policy | A field that isn't critical uses an outdated translation |
-|-|-|
-| `:skip_outdated`, the default | never |
-| `:prefer_current` | only if no language in the reader's chain is up to date for its group |
-| `:allow_outdated` | whenever it's the first that's found |
-
-**The two lenient policies can show a draft's translation.** One that's made from a revision that the field hasn't had yet is only outdated, so readers may see it before you set its source.
-
-## Corrections
-A *correction* is a source edit that you say doesn't change the meaning, such as fixing a typo. Make one with `correct_source`, which takes the same arguments as `set_source`.
-```stet
-import local/multilingual { Field, Language, Reader, Record, Schema, resolve }
-
-fn main() {
-  schema = Schema([[Field { name: "title" }]])
-  french = Language("fr")
-
-  var kettle = Record(Language("en"))
-  kettle.set_source("title", "Ketle", revision: "1")
-  kettle.set_translation("title", french, "Bouilloire", made_from: "1")
-
-  kettle.correct_source("title", "Kettle", revision: "2")
-  Console.print(resolve(kettle, schema, Reader([french])).values["title"])
-
-  kettle.set_source("title", "Steel kettle", revision: "3")
-  Console.print(resolve(kettle, schema, Reader([french])).values["title"])
-}
-```
-```text
-Bouilloire
-Steel kettle
-```
-This program is demo/typo.stet.
-
-- Translations that were up to date, blank or not, still are. Readers get them, and they're neither reported as outdated nor listed as work. Each keeps its `made_from`. So use `set_source` if the meaning may have changed.
-- **A critical field only uses translations of its present revision, whatever was corrected.** Any other, blank or not, is outdated for readers, linked groups, work and backlogs. Being critical doesn't affect which edits are accepted.
-- Corrections add up. If you correct revision 2 to 3, and then to 4, a translation made from any of the three is up to date, even one that you store afterwards.
-- A translation that was outdated stays so, unless the correction goes back to the text and revision that it was made from.
-- `set_source` with another revision ends all this, even with one of those three. Only translations of that very revision are then up to date.
-- Giving the present text and revision again, by either call, changes nothing.
-- A correction is refused for the same reasons as `set_source`, and otherwise with `:no_source` if the field has no source text yet.
-
-## Translation work
-`work` has each translation that's `:missing` or `:outdated` in the language that was chosen for a field, or in one that the reader would have preferred. An item has its `field`, `language`, `need`, `is_critical` and the `revision` to translate, and critical ones come first. A missing fr-CA is left out if fr was tried too, and a missing en if the reader was shown en-US. But it's listed if part of the group is already in that language, or if you gave the language an empty list of fallbacks.
-
-A matched reader's work follows these rules on their final chain. So it names only published languages, and a parent that was dropped doesn't count as tried.
-
-Other readers can ask for any language, so keep only the items for those that you publish in, and for their parents: a field that has neither pt-BR nor pt is listed under pt. For a record's whole backlog, resolve it with `Reader([language], fallbacks)` for each language that you publish in, and give that language an empty list of fallbacks, so that the work is listed under its own tag.
-
-## JSON
+### Saving a record
 After `import json`, `json.encode` writes a `Record` or a result, and `json.decode_strict<Record>(text)` reads a record:
 ```json
 {"language": "en", "fields": {"offer": {"text": "Free delivery", "revision": "1", "translations": {
@@ -199,31 +179,96 @@ After `import json`, `json.encode` writes a `Record` or a result, and `json.deco
   "fr": {"is_blank": true, "made_from": "1"}
 }}}}
 ```
-A translation whose text is only white space is left out as the record is read, so it's missing.
+**If you reword a field by editing its JSON, remove any `corrected` that it has,** or its old translations pass as up to date.
+
+## The fine rules
+NOTES.md has the rules that must always hold, and a few smaller ones that aren't here.
+
+### Edits that are refused
+| Reason | When it's given |
+|-|-|
+| `:empty_revision` | The revision or `made_from` is empty. |
+| `:empty_text` | The text for `set_translation` is empty or only white space, in Unicode's sense. |
+| `:source_language` | A translation or a blank is in the source's own language. |
+| `:no_source` | A translation, a blank or a correction is for a field that has no source text yet. |
+| `:reused_revision` | The field has had this revision for a different source text. |
+| `:translated_revision` | The new revision is neither the field's present one nor an earlier one, but one of its stored translations or blanks was made from it. |
+| `:outdated_translation` | A translation or a blank would replace one that's up to date, and is neither of the same revision nor of an up-to-date one that the field had more recently. |
+
+The last two are only given if no other reason applies. Any other text is kept as you gave it, and the last translation that's stored wins.
+
+A record keeps the source text of each revision that a field has had. Going back to an earlier text with its own revision is fine, and brings its translations up to date again.
+
+`:translated_revision` means that the record can't know what text was translated. Use another revision, or remove those translations first. If you know that one is right, store it again after its source.
+
+### Corrections
+- A translation that a correction keeps, blank or not, is shown to readers, and is neither reported as outdated nor listed as work. It keeps its `made_from`.
+- Corrections add up. If you correct revision 2 to 3, and then to 4, a translation made from any of the three is up to date, even one that you store afterwards.
+- `set_source` with another revision ends all this, even with one of those three. Only translations of that very revision are then up to date.
+- A translation that was outdated stays so, unless the correction goes back to the text and revision that it was made from.
+- Giving the present text and revision again, by either call, changes nothing.
+- For a critical field, "up to date" has two meanings. *For readers*, a translation or a blank of any revision but the present one is outdated, and that goes for linked groups, work and backlogs too. *For edits*, corrections count as they do for any field, so being critical doesn't affect which edits are accepted.
+
+### The order of fallbacks
+A preference's *own chain* is the one that it would have alone. In it, each language is followed by its fallbacks and theirs, and keeps the place where it was first named. Several preferences stay in the reader's order, and their own chains are merged:
+- Each fallback waits for every preference that's ahead of it in the own chain. It goes after whichever of those the reader put last, and before their next. So with `[fr, en]` for fr-CA, `[fr-CA, de, fr]` tries fr-CA, de, fr and en.
+- Several at one place keep the order of their own chains, the earlier preference's first.
+- A fallback with several places keeps the earliest.
+
+**Where your own lists overlap, you may have to name the whole order in the first.** With `[pt, es]` for gl and `[es, en]` for pt, gl's chain is gl, pt, en, es. To have es ahead of en, give gl `[pt, es, en]`.
+
+Making a reader takes time for each language of each own chain. That only shows if thousands of preferences each lead to thousands of fallbacks.
+
+### How a header is read
+Commas separate its items. Each is a tag or `*`, optionally followed by `;q=WEIGHT` or `;Q=WEIGHT`, and spaces and tabs around items and semicolons are ignored. A weight is 0 or 1, optionally with a point and up to three digits, and is at most 1, which is the default. An item that doesn't fit is skipped. Of the rest, only the first for each tag, or for `*`, counts.
+- The *preferences* are the tags with a weight above 0, heaviest first, with ties in the header's order.
+- A language is *refused* if the header's longest tag that equals it, or begins it in whole subtags, has weight 0. So `es;q=0,es-MX` refuses es-ES and not es-MX. `*;q=0` refuses nothing.
+
+### A matched reader's chain
+Two tags are *kin* if they have the same first subtag, and the same script or none. Chinese (zh) that names no script counts as Hant if its second subtag is TW, HK or MO, and otherwise as Hans. No other script is guessed, so sr isn't kin to sr-Latn. A private tag, such as x-pseudo, is kin only to itself.
+
+A tag's *region* is its first subtag of two letters or three digits, after the language and before any extension. Tags without one get no priority by region.
+
+1. The chain starts as that of `Reader(preferences, fallbacks)`, except that zh-TW, zh-HK and zh-MO each lead to zh-Hant in place of zh, unless you gave that tag a list of fallbacks.
+2. Each published language that isn't in that chain looks there for an *anchor*: its bare language (fr for fr-FR) if that's there and is kin, and otherwise its first kin. A language that you gave an empty list of fallbacks is no anchor. If it finds one, it goes after the anchor and any kin that directly follow it. Of several at one place, those with the same region as their first kin in the starting chain go first, so `zh-Hant-TW` gets zh-TW before zh-HK. Otherwise your order holds.
+3. If `*` has a weight above 0, the remaining published languages go last, in your order.
+4. Every language that's unpublished or refused is dropped. What they led to stays.
+
+### Work that's left out
+A missing fr-CA is left out if fr was tried too, and a missing en if the reader was shown en-US. But it's listed if part of the group is already in that language, or if you gave the language an empty list of fallbacks.
+
+A matched reader's work follows these rules on their final chain. So it names only published languages, and a parent that was dropped doesn't count as tried.
+
+### JSON
+A record is checked as it's read. It's refused if it has a field without its `text` or `revision`, an empty revision, a translation into its source language, one that isn't clearly a text or a blank, or two texts for one revision. A translation whose text is only white space is left out, so it's missing.
 
 A field may also have `"earlier": {"REVISION": "TEXT"}`, with the source texts that it had before. Leave that out to forget them. A forgotten revision that a stored translation names is then refused, even for the text that it had, and it's up to you not to reuse the others.
 
-From a correction until `set_source` gives it another revision, a field also has `"corrected": ["REVISION"]`, with the other revisions whose translations are up to date. They're listed from least to most recent, and older JSON is read in the order that it has. They stay up to date even if you leave out `earlier`. Any other field is written without it.
+From a correction until `set_source` gives it another revision, a field also has `"corrected": ["REVISION"]`, with the other revisions whose translations are up to date. They're listed from least to most recent, and older JSON is read in the order that it has. They stay up to date even if you leave out `earlier`. Any other field is written without it, unless it was read with one.
+
+### What's taken on trust
+- `made_from` is taken on trust. Nothing can tell that a translator worked from some other text.
+- So is a correction, and so is `corrected` in JSON. If the meaning changed after all, call `set_source` with another revision, since the same one changes nothing.
+- A record only knows the revisions that it has source text for, and those that its stored translations name. So it can't stop you from reusing a draft's revision for a different text, or an old revision once you've built the record afresh or read it from JSON without `earlier`. If a translation of the draft or the old text is stored after that, it passes as up to date.
 
 ## What's proved
-For every record, schema, chain and policy (multilingual.stet and proved.stet):
+`stet prove` proves these for every input, assuming that memory doesn't run out. The claims are in proved.stet, and beside the code that they're about.
+
+### Results
+These hold for every record, schema, chain and policy.
 - Linked fields come from one language.
 - A critical field shows its source text or a translation of its present revision. Under `:skip_outdated`, any other field shows one of those, or a translation that corrections have kept.
 - Each group gets the first language in the chain that the policy allows, or else the source. A blank counts as a translation, and a missing one doesn't.
 - The result has exactly the record's fields, each with the record's text for the language reported, and `outdated` names exactly the outdated ones.
 - Each item of work really is missing or outdated, and is critical exactly if its field is.
-- Every outdated translation that was shown or passed over is listed as work.
-- So is every missing one that was passed over, unless its language's parent was tried too (fr for fr-CA), or its language is the parent of the one shown (en for en-US).
-- A language's backlog, listed as "Translation work" describes, has every field that's missing or outdated in it.
+- Every outdated translation that was shown or passed over is listed as work. So is every missing one that was passed over, unless its language's parent was tried too (fr for fr-CA), or its language is the parent of the one shown (en for en-US).
+- A language's backlog has every field that's missing or outdated in it.
 - `resolve` always ends, never panics, and fails only for a field that the schema doesn't list.
+- `Schema` keeps the groups that it's given, and refuses them only if they repeat a name.
 
-For every edit of a record (src/record.stet and proved.stet), where "up to date" is as for a field that isn't critical:
-- A translation or a blank is refused exactly when one of these holds:
-  - The field has no source text, or the language is the source's.
-  - `made_from` is empty, or `set_translation`'s text is empty or only white space.
-  - It would replace an up-to-date translation with an outdated one, or with one of a revision that the field had less recently.
-- `set_source` is refused exactly when its revision is empty, is one that the field has had for a different text, or is known only from one of the field's stored translations.
-- `correct_source` is refused exactly when `set_source` would be, or the field has no source text.
+### Edits
+Here "up to date" has its meaning for edits, which is the same for every field.
+- An edit is refused exactly when one of the [reasons above](#edits-that-are-refused) applies.
 - What's accepted is stored as given, and what's refused changes nothing. `remove_translation` removes and returns the one that it's asked for.
 - No edit changes any other translation. Only `set_source` and `correct_source` change a source text, a revision or which revisions are up to date, and only their own field's. Given the present revision, they change nothing.
 - An outdated translation only becomes up to date if its field goes back to the revision that it was made from, with the very text that the record had for that revision.
@@ -231,9 +276,12 @@ For every edit of a record (src/record.stet and proved.stet), where "up to date"
 - After a correction, a field's up-to-date revisions are exactly those from before and the one that it gave, which is now the most recent. The others keep their order. Until its first correction, and after `set_source` with another revision, only its present revision is up to date.
 - A correction under a new revision changes neither the language that any reader gets for any field, nor which fields are reported as outdated. If the corrected field is critical, that holds outside its group.
 - If you change a critical field's text, in any number of edits or corrections, no translation of the revision that you started from is shown, even one that arrives late.
-- Under `:skip_outdated`, once `set_source` gives any field another revision, later corrections don't bring its old translations back. It only shows translations of that revision, or of one that you've given the field since.
+- Under `:skip_outdated`, once `set_source` gives a field another revision, later corrections don't bring its old translations back, even if it isn't critical. It only shows translations of that revision, or of one that you've given the field since.
+- No record has a translation that's only white space, however it was edited or read.
+- A field's corrected revisions are handed to the JSON writer from least to most recent, and keep the order that the JSON reader gives them.
 
-For `Reader(preferences, fallbacks)`, with any preferences and fallbacks (src/reader.stet, src/chain.stet and proved.stet):
+### Chains
+These hold for `Reader(preferences, fallbacks)`, with any preferences and fallbacks.
 - Building the chain ends and never panics, even if fallbacks form a cycle.
 - No tag is over 255 characters, or leads to more than that many parents.
 - The chain has every preference in the reader's order, and no language twice.
@@ -242,33 +290,27 @@ For `Reader(preferences, fallbacks)`, with any preferences and fallbacks (src/re
 - A fallback only goes ahead of a language that the reader asked for if an earlier preference's own chain has it ahead of that language, or without that language.
 - A group that's up to date in a language that the reader asked for is never shown in one that they put later.
 
-For a matched reader, with any header or list, published languages and fallbacks (src/reader.stet, src/header.stet and proved.stet):
+These hold for a matched reader, with any header or list, published languages and fallbacks.
 - Making one always ends, never panics and can't fail.
 - Their chain has only published languages that they didn't refuse. So they're never shown a translation in any other, and no work is listed in one. They may still get the source text, whatever its language.
 - Every published language among their preferences is in their chain, in their order, and no language is there twice.
 - Given the weights that were read from a header, its preferences, their order and its refusals are exactly as described above.
 
-No record has a translation that's only white space, however it was edited or read. Which characters are white space is only tested.
-
-A field's corrected revisions are handed to the JSON writer from least to most recent, and keep the order that the JSON reader gives them (src/corrected.stet). The text itself is only tested.
-
-`Schema` keeps the groups that it's given, and refuses them only if they repeat a name.
-
-## Where the proofs stop
-- Edits and `Schema(groups)` aren't proved never to panic or hang. Their rules are proved for every call that returns or is refused. That each call does one or the other is only tested.
-- `made_from` is taken on trust. Nothing can tell that a translator worked from some other text.
-- So is a correction. Nothing can tell that the meaning changed after all. If it did, call `set_source` with another revision, since the same one changes nothing.
-- So is `corrected` in JSON. If you reword a field by editing its JSON, remove its `corrected`, or the old translations pass as up to date.
-- A record only knows the revisions that it has source text for, and those that its stored translations name. So it can't stop you from reusing a draft's revision for a different text, or an old revision once you've built the record afresh or read it from JSON without `earlier`. If a translation of the draft or the old text is stored after that, it passes as up to date.
-- The proofs about chains and work rely on `Language.parent`, which is only proved to cut a tag short at a hyphen. Which tags have a parent, which hyphen, and that a script is never dropped, are only tested.
-- A matched reader's proofs start from the tags and weights that were read. Reading those from the header's text is only tested. So are which tags are kin, and which languages join the chain besides the preferences, and where: fallbacks, kin, their order by region, and those that `*` lets in.
-- All of them assume that memory doesn't run out.
-
-A record that's read from JSON is checked at run time. It's refused if it has a field without its `text` or `revision`, an empty revision, a translation into its source language, one that isn't clearly a text or a blank, or two texts for one revision.
-
 ## What's only tested
-Reading tags and what their errors say, which policy is the default, the order within an own chain and among the fallbacks at one place, whether a missing translation is listed when another form of its language could stand in, that no work is listed twice, the order of fields and of work, which reason a refusal gives, and reading and writing JSON.
+`stet test --scripts` tests all of these, but none is proved.
 
-Three plain models check generated cases: tests/resolve_model.tests has chains and `resolve`, with fallbacks and tags of up to three subtags, tests/matching_model.tests has headers and matched chains, and tests/edits_model.tests has sequences of edits and corrections.
+| Subject | What's only tested | Where |
+|-|-|-|
+| Tags | How they're read, what their errors say, and which are kin. A parent is proved to be its tag cut short at a hyphen, but which tags have one, which hyphen, and that a script is never dropped, are only tested. The proofs about chains and work rely on those. | src/language.tests |
+| Headers | How tags and weights are read from the text. | src/header.tests |
+| Chains | The order within an own chain, and among the fallbacks at one place. | tests/chains.tests |
+| Matched chains | Which languages join besides the preferences, and where: fallbacks, kin, their order by region, and those that `*` lets in. | tests/matching.tests |
+| Results | The order of fields, and which policy is the default. | tests/resolve.tests, tests/policy.tests |
+| Work | Its order, that nothing is listed twice, and whether a missing translation is listed when another form of its language could stand in. | tests/work.tests |
+| Edits and schemas | That they never panic or hang, since their rules are only proved for calls that return or are refused. Which reason a refusal gives, and what its error says. | tests/edits.tests, tests/corrections.tests, tests/messages.tests, src/schema.tests |
+| White space | Which characters count as white space. | tests/white_space.tests |
+| JSON | Reading and writing its text. | tests/json.tests, tests/corrections.tests |
 
-test/large_headers.stet checks that eight kinds of 64 KB header are each matched to 200 published languages in under a second, with no fallbacks and with 200 lists of 200. test/many_corrections.stet checks that a field can be corrected 100,000 times, taken back through all those revisions, written, read back and resolved in under ten.
+Three plain models check generated cases. tests/resolve_model.tests has chains and `resolve`, with fallbacks and tags of up to three subtags. tests/matching_model.tests has headers and matched chains, and tests/edits_model.tests has sequences of edits and corrections.
+
+Two scripts check speed. test/large_headers.stet matches each of eight kinds of 64 KB header to 200 published languages in under a second, with no fallbacks and with 200 lists of 200. test/many_corrections.stet corrects a field 100,000 times, takes it back through all those revisions, and then writes, reads and resolves it, in under ten seconds.
